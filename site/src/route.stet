@@ -9,11 +9,9 @@ pub type Goal = finish | finish_with_all_gold
 
 // The game after these bites, or none if one of them is refused.
 pub fn follow(start: Game, route: [Picks]) -> Game? {
-  var game = copy start
-  for picks in route {
-    game.bite(picks) catch _ { return none }
-  }
-
+  last = route.last() else return copy start
+  var game = try follow(start, route[..route.size - 1])
+  game.bite(last) catch _ { return none }
   game
 }
 

@@ -1,0 +1,85 @@
+// One attempt at a meal: the bites so far, and the word that's being spelled.
+import ./game { Game, Picks, Refusal, is_bite }
+import ./meal { Meal }
+import ./route { Route, follow }
+
+pub type Play {
+  pub readonly meal: Meal,
+  pub readonly bites: Route,
+  pub readonly game: Game,
+  pub readonly picks: Picks,
+}
+  // However bites are made and taken back, the jaw is what the rules make of those that stand.
+  claim if follow(@meal.start, @bites) returns replayed { replayed == some(@game) }
+  claim @picks.all(column => @game.has_tooth(column))
+
+pub fn Play.new(take meal: Meal) -> Play { Play { game: meal.start, meal, bites: [], picks: [] } }
+
+// Why a letter or a tooth wasn't added to the word.
+pub type Slip = meal_is_over | word_is_full | gap | not_in_front(u8) | already_used(u8)
+
+pub fn Play.letters_needed(self) -> Int { @game.snacks.first()?.length else 0 }
+
+pub fn Play.word(self) -> Text { @game.spelling(@picks).utf8_lossy() }
+
+// Adds a column's front tooth to the word, or takes it out if it's there. If the word is full,
+// the tooth replaces one that has the same letter. Fails with a Slip.
+pub fn Play.toggle(edit self, column: Int) {
+  claim @game == old @game
+
+  if @picks.has(column) {
+    @picks.retain(other => other != column)
+    return
+  }
+
+  if @game.is_finished() { fail Slip.meal_is_over }
+  if not @game.has_tooth(column) { fail Slip.gap }
+  if @picks.size < @letters_needed() { return @picks.push(column) }
+  twin = @game.spelling(@picks).find(@game.front(column).letter) else fail Slip.word_is_full
+  @picks[twin] = column
+}
+
+// Adds the leftmost free tooth that has this letter. Fails with a Slip.
+pub fn Play.type_letter(edit self, letter: u8) {
+  if @game.is_finished() { fail Slip.meal_is_over }
+  if @picks.size >= @letters_needed() { fail Slip.word_is_full }
+  var is_in_front = false
+  for column in 0..@game.columns.size {
+    if not @game.has_tooth(column) or @game.front(column).letter != letter { continue }
+    if not @picks.has(column) { return @toggle(column) }
+    is_in_front = true
+  }
+
+  fail if is_in_front { Slip.already_used(letter) } else { Slip.not_in_front(letter) }
+}
+
+pub fn Play.erase_letter(edit self) { _ = @picks.pop() }
+
+pub fn Play.clear_word(edit self) { @picks.clear() }
+
+// Bites with the word that's spelled, or fails with a Refusal.
+pub fn Play.bite(edit self) {
+  claim succeeds == is_bite(old @game, old @picks)
+  claim if succeeds { @bites == old @bites + [old @picks] } else { identical(self, old self) }
+
+  @game.bite(@picks)
+  @bites.push(replace(edit @picks, []))
+}
+
+// Takes back every bite after the first `kept`.
+pub fn Play.rewind_to(edit self, kept: Int) {
+  require 0 <= kept <= @bites.size
+  claim @bites == old @bites[..kept]
+
+  @game = @game_after(kept)
+  @bites.truncate(kept)
+  @picks.clear()
+}
+
+pub fn Play.game_after(self, bite_count: Int) -> Game {
+  follow(@meal.start, @bites[..bite_count]) else panic("these bites were accepted before")
+}
+
+pub fn Play.words_eaten(self) -> List<Text> {
+  List.filled_by(@bites.size, at => @game_after(at).spelling(@bites[at]).utf8_lossy())
+}
