@@ -3,7 +3,7 @@ import ./game { Game, Picks, is_bite }
 
 pub type Standing = playing | stuck | finished
 
-pub fn standing(game: Game) -> Standing {
+pub fn standing_of(game: Game) -> Standing {
   claim (result == :finished) == game.snacks.is_empty()
   claim (result == :playing) == any picks: List<Int> { is_bite(game, picks) }
 

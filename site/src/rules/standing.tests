@@ -1,19 +1,19 @@
 import ./helpers { game_of }
 
-expect standing(game_of("C1 A1 T1", [:cod])) == :playing
-expect standing(game_of("C1 A1 T1", [])) == :finished
-expect standing(game_of("- - -", [])) == :finished
+expect standing_of(game_of("C1 A1 T1", [:cod])) == :playing
+expect standing_of(game_of("C1 A1 T1", [])) == :finished
+expect standing_of(game_of("- - -", [])) == :finished
 
 // The vowel is only a spare.
-expect standing(game_of("C1 X1A1 T1", [:cod])) == :stuck
+expect standing_of(game_of("C1 X1A1 T1", [:cod])) == :stuck
 
 // There are words, but none of the snack's length.
-expect standing(game_of("C1 A1 T1 X1", [:crab])) == :stuck
+expect standing_of(game_of("C1 A1 T1 X1", [:crab])) == :stuck
 
 // A tooth with points to spare still can't be both letters of EGG.
-expect standing(game_of("E3 G3 X3", [:cod])) == :stuck
-expect standing(game_of("E3 G3 G1", [:cod])) == :playing
-expect standing(game_of("- - -", [:cod])) == :stuck
+expect standing_of(game_of("E3 G3 X3", [:cod])) == :stuck
+expect standing_of(game_of("E3 G3 G1", [:cod])) == :playing
+expect standing_of(game_of("- - -", [:cod])) == :stuck
 
 test "a word counts once, however many ways there are to spell it" {
   game = game_of("G1 E1 - G2 Q1", [:cod])

@@ -1,0 +1,29 @@
+// Helpers for the page tests.
+import test_tabs { BrowserTab, css, open_blank_tab }
+
+// The first lagoon's jaw is D3R2 A3D3 L2E3 W1E1 R1Y1 E3D1, and its snacks take 3, 3, 4 and 4.
+pub fn open_game(address: Str = "/") -> BrowserTab {
+  tab = open_blank_tab()
+  tab.set_frame_rate(4)
+  tab.visit(address)
+  tab
+}
+
+pub fn type_keys(tab: BrowserTab, keys: Str) {
+  for key in keys.chars { tab.press("{key}") }
+}
+
+pub fn eat(tab: BrowserTab, words: Str) {
+  for word in words.words() {
+    type_keys(tab, word)
+    tab.press("enter")
+  }
+}
+
+pub fn tooth(column: Int) -> Text { css(".tooth:nth-child({column + 1})") }
+
+pub fn columns(tab: BrowserTab) -> List<Text> {
+  List.filled_by(tab.count(css(".tooth")), column => tab.name_of(tooth(column)))
+}
+
+pub fn status(tab: BrowserTab) -> List<Text> { tab.texts(css(".controls [role=status] > *")) }

@@ -1,0 +1,56 @@
+// What the page says.
+import ./rules/game { Game, Refusal }
+import ./rules/play { Play, Slip }
+import ./rules/standing { Standing, fitting_words }
+import ./rules/teeth { Tooth, is_gold }
+
+const meal_is_over = "There's nothing left to eat."
+
+pub fn headline(game: Game, standing: Standing) -> Text {
+  snack = game.snacks.first() else return "Not a crumb left!"
+  if standing == :stuck { return "Stuck jaw!" }
+  "Bite the {snack.name} with {snack.length} letters"
+}
+
+pub fn detail(game: Game, standing: Standing) -> Text {
+  snack = game.snacks.first() else return "{teeth(game.necklace.size)} for your necklace."
+  if standing == :stuck {
+    return "The front teeth spell no {snack.length}-letter word for the {snack.name}."
+  }
+
+  "The front teeth can spell {fitting_words(game).size.with_noun("word", "words")} of that length."
+}
+
+pub fn teeth(count: Int) -> Text { count.with_noun("tooth", "teeth") }
+
+pub fn slip(reason: Slip, game: Game) -> Text {
+  match reason {
+    :meal_is_over => meal_is_over
+    :word_is_full => "That's all the letters this snack takes."
+    :gap => "There's no tooth there."
+    :not_in_front(letter) => "There's no {Char(letter)} in the front row."
+    :already_used(letter) => "Every {Char(letter)} in the front row is already in the word."
+  }
+}
+
+pub fn refusal(reason: Refusal, play: Play) -> Text {
+  match reason {
+    :meal_is_over => meal_is_over
+    :no_such_tooth | :tooth_used_twice => "Each letter needs a front tooth of its own."
+    :wrong_length => {
+      missing = play.letters_needed() - play.picks.size
+      "This snack needs {missing.with_noun("more letter", "more letters")}."
+    }
+    :not_a_word => "The shark doesn't know {play.word()}. No tooth was worn."
+  }
+}
+
+// Describes a column for someone who can't see it.
+pub fn column(teeth: [Tooth]) -> Text {
+  if teeth.is_empty() { return "Gap" }
+  teeth
+    .map(tooth => {
+      "{if is_gold(tooth.letter) { "gold " } else { "" }}{Char(tooth.letter)} {tooth.wear}"
+    })
+    .join(", then ")
+}
