@@ -1,4 +1,4 @@
-import test_tabs
+import test_tabs { css }
 import ./browsing { columns, eat, open_game, status, tooth, type_keys }
 
 with test_tabs
@@ -64,4 +64,12 @@ test "a browser's own shortcut spells nothing" {
   tab = open_game()
   tab.press("ctrl+a")
   expect tab.is_disabled("Bite")
+}
+
+test "each bite brings the next snack" {
+  tab = open_game()
+  expect status(tab)[0] == "Bite the eel with 3 letters"
+  eat(tab, "law red")
+  expect status(tab)[0] == "Bite the boot with 4 letters"
+  expect tab.name_of(css("#picture")).contains("Snacks to come: boot 4, tuna 4.")
 }

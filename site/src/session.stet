@@ -1,4 +1,5 @@
 // The meal that's being played, and all that a player can do to it.
+import ./effects
 import ./rules/meal { Meal }
 import ./rules/play { Play }
 import ./rules/standing { standing_of }
@@ -16,12 +17,12 @@ pub live standing = standing_of(@game)
 
 pub fn toggle(column: Int) {
   @remark = none
-  @play.toggle(column) catch slip { @remark = wording.slip(slip, @game) }
+  @play.toggle(column) catch slip { refuse(wording.slip(slip)) }
 }
 
 pub fn type_letter(letter: u8) {
   @remark = none
-  @play.type_letter(letter) catch slip { @remark = wording.slip(slip, @game) }
+  @play.type_letter(letter) catch slip { refuse(wording.slip(slip)) }
 }
 
 pub fn erase_letter() {
@@ -36,7 +37,14 @@ pub fn clear_word() {
 
 pub fn bite() {
   @remark = none
-  @play.bite() catch refusal { @remark = wording.refusal(refusal, @play) }
+  (before, picks) = (copy @play.game, copy @play.picks)
+  @play.bite() catch refusal { return refuse(wording.refusal(refusal, @play)) }
+  effects.start_chomp(before, picks)
+}
+
+fn refuse(reason: Str) {
+  @remark = reason
+  effects.start_shake()
 }
 
 pub fn undo() {
@@ -46,4 +54,5 @@ pub fn undo() {
 pub fn rewind_to(bite_count: Int) {
   @remark = none
   @play.rewind_to(bite_count)
+  effects.settle()
 }

@@ -3,39 +3,52 @@ import browser
 import ./art/layout { Layout, front_tooth_height, gum_line, layout_for, stage_width }
 import ./art/pen { Pen, Point, placed }
 import ./art/scene { Scene, draw_stage }
+import ./art/sea { draw_sea }
+import ./effects
 import ./session
 import ./wording
 
 // The canvas fills the window. The shark is drawn wherever the style sheet has put the stage.
 pub view Picture() {
-  <canvas id="picture" role="img" aria-label="A shark" on.mount={await animate(element)}></canvas>
+  <canvas
+    id="picture"
+    role="img"
+    aria-label={wording.picture(session.game)}
+    on.mount={await animate(element)}
+  ></canvas>
 }
 
 fn animate(canvas: HTMLCanvasElement) {
   pen = canvas.get_context("2d") else return
+  var last_frame = await Window.next_frame()
   loop {
-    seconds = (await Window.next_frame()) / 1000.0
-    paint(canvas, pen, seconds)
+    paint(canvas, pen)
+    now = await Window.next_frame()
+    effects.advance((now - last_frame) / 1000.0)
+    last_frame = now
   }
 }
 
-fn paint(canvas: HTMLCanvasElement, pen: Pen, seconds: F64) {
+fn paint(canvas: HTMLCanvasElement, pen: Pen) {
   stage = document.element("#stage").get_bounding_client_rect()
   frame = canvas.get_bounding_client_rect()
   fit_to_screen(canvas, pen, frame.width, frame.height)
-  pen.clear_rect(0, 0, frame.width, frame.height)
-
-  play = session.play
-  scene = Scene {
-    waters: play.meal.name.waters,
-    layout: layout_for(play.meal),
-    game: play.game,
-    picks: play.picks,
-    seconds,
-  }
-
+  size = Point { x: frame.width, y: frame.height }
+  draw_sea(pen, session.play.meal.name.waters, size, effects.seconds)
   top = Point { x: stage.x - frame.x + stage.width / 2.0, y: stage.y - frame.y }
-  placed(pen, top, scale: stage.width / stage_width, () => draw_stage(pen, scene))
+  placed(pen, top, scale: stage.width / stage_width, () => draw_stage(pen, current_scene()))
+}
+
+fn current_scene() -> Scene {
+  Scene {
+    layout: layout_for(session.play.meal),
+    game: session.game,
+    picks: session.play.picks,
+    standing: session.standing,
+    chomp: effects.chomp,
+    shake: effects.shake,
+    seconds: effects.seconds,
+  }
 }
 
 fn fit_to_screen(canvas: HTMLCanvasElement, pen: Pen, width: F64, height: F64) {

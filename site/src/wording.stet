@@ -23,7 +23,7 @@ pub fn detail(game: Game, standing: Standing) -> Text {
 
 pub fn teeth(count: Int) -> Text { count.with_noun("tooth", "teeth") }
 
-pub fn slip(reason: Slip, game: Game) -> Text {
+pub fn slip(reason: Slip) -> Text {
   match reason {
     :meal_is_over => meal_is_over
     :word_is_full => "That's all the letters this snack takes."
@@ -53,4 +53,15 @@ pub fn column(teeth: [Tooth]) -> Text {
       "{if is_gold(tooth.letter) { "gold " } else { "" }}{Char(tooth.letter)} {tooth.wear}"
     })
     .join(", then ")
+}
+
+// Describes the rest of the picture.
+pub fn picture(game: Game) -> Text {
+  snacks = game.snacks.map(snack => "{snack.name} {snack.length}").join(", ")
+  necklace = game.necklace.map(letter => "{Char(letter)}").join(" ")
+  "A shark. Snacks to come: {or_none(snacks)}. Teeth on its necklace: {or_none(necklace)}."
+}
+
+fn or_none(list: Str) -> Str {
+  if list.is_empty() { "none" } else { list }
 }

@@ -11,6 +11,8 @@ pub const gold = "#ffcf4a"
 pub data Point { x: F64 = 0.0, y: F64 = 0.0 }
 pub Point is vector
 
+pub fn Point.toward(self, to: Point, part: F64) -> Point { self + (to - self) * part }
+
 // Draws with the origin moved to `at`, and then puts the pen back as it was.
 pub fn placed(pen: Pen, at: Point, draw: fn(), scale: F64 = 1.0, angle: F64 = 0.0) {
   pen.save()

@@ -1,0 +1,79 @@
+// These tests read the canvas's own pixels, at places that are worked out by hand in the stage's
+// units: 720 across, with 0 in the middle.
+import test_tabs { BrowserTab, TestColor, css, wait }
+import ./browsing { eat, open_game, type_keys }
+
+with test_tabs
+
+const dark = TestColor { r: 0x14, g: 0x29, b: 0x3d, a: 255 }
+const red = TestColor { r: 0xff, g: 0x4d, b: 0x4d, a: 255 }
+const ivory = TestColor { r: 0xff, g: 0xfa, b: 0xf0, a: 255 }
+const gold = TestColor { r: 0xff, g: 0xcf, b: 0x4a, a: 255 }
+
+fn color(tab: BrowserTab, x: F64, y: F64) -> TestColor {
+  stage = tab.bounding_box(css("#stage"))
+  scale = stage.width / 720.0
+  tab.color_at(css("#picture"), stage.x + (x + 360.0) * scale, stage.y + y * scale)
+}
+
+fn column_x(column: Int) -> F64 { 105.0 * F64(column) - 262.5 }
+
+// Counts each tooth's dots. One or three dots are at other places than two are.
+fn dots(tab: BrowserTab, y: F64, scale: F64, shade: TestColor) -> List<Int> {
+  offsets = [-21.0, -10.5, 0.0, 10.5, 21.0]
+  List.filled_by(
+    6,
+    column => offsets.count(x => color(tab, column_x(column) + x * scale, y) == shade),
+  )
+}
+
+fn front_dots(tab: BrowserTab) -> List<Int> { dots(tab, 558.5, 1.0, dark) }
+fn spare_dots(tab: BrowserTab) -> List<Int> { dots(tab, 634.0, 0.56, dark) }
+
+test "the dots on the teeth show their wear, and the point that a word will cost" {
+  tab = open_game()
+  wait(1s)
+  expect front_dots(tab) == [3, 3, 2, 1, 1, 3]
+  expect spare_dots(tab) == [2, 3, 3, 1, 1, 1]
+  expect color(tab, column_x(3) - 8.0, 490.0) == gold
+    and color(tab, column_x(2) - 8.0, 490.0) == ivory
+
+  type_keys(tab, "law")
+  wait(1s)
+  expect dots(tab, 558.5, 1.0, red) == [0, 1, 1, 1, 0, 0]
+
+  tab.press("enter")
+  eat(tab, "led")
+  wait(2s)
+  expect front_dots(tab) == [2, 2, 3, 0, 1, 3]
+  expect spare_dots(tab) == [2, 3, 0, 0, 1, 1]
+}
+
+test "fallen teeth hang on the necklace in order, until the bite is undone" {
+  tab = open_game()
+  eat(tab, "war")
+  wait(2s)
+  expect color(tab, -20.0, 738.0) == gold and color(tab, 26.0, 738.0) == ivory
+  expect tab.name_of(css("#picture")).ends_with("Teeth on its necklace: W R.")
+  tab.click("Undo")
+  wait(1s)
+  expect color(tab, -20.0, 738.0) != gold and color(tab, 26.0, 738.0) != ivory
+}
+
+test "undoing in the middle of a bite's animation leaves a whole jaw" {
+  tab = open_game()
+  eat(tab, "war")
+  wait(300ms)
+  tab.click("Undo")
+  wait(300ms)
+  expect front_dots(tab) == [3, 3, 2, 1, 1, 3]
+}
+
+test "with reduced motion, a bite shows at once" {
+  tab = open_game()
+  tab.set_reduced_motion(true)
+  eat(tab, "war")
+  wait(300ms)
+  expect front_dots(tab) == [3, 2, 2, 1, 1, 3]
+  expect color(tab, -20.0, 738.0) == gold
+}
