@@ -73,3 +73,56 @@ test "each bite brings the next snack" {
   expect status(tab)[0] == "Bite the boot with 4 letters"
   expect tab.name_of(css("#picture")).contains("Snacks to come: boot 4, tuna 4.")
 }
+
+test "a stuck jaw is announced with the bite that causes it, and there's a way back" {
+  tab = open_game()
+  eat(tab, "war aye")
+  expect status(tab)[0] == "Bite the boot with 4 letters"
+  eat(tab, "dale")
+  expect status(tab) == ["Stuck jaw!", "The front teeth spell no 4-letter word for the tuna."]
+  expect columns(tab) == ["D 2, then R 2", "D 3", "L 1, then E 3", "Gap", "Gap", "E 2, then D 1"]
+  expect tab.is_disabled("Hint")
+
+  // AYE was already the mistake, so taking back DALE alone wouldn't help.
+  tab.click("Go back 2 bites")
+  expect status(tab)[0] == "Bite the cod with 3 letters"
+  expect columns(tab)[4] == "Y 1"
+}
+
+test "typing on a stuck jaw doesn't hide the announcement or the way back" {
+  tab = open_game()
+  eat(tab, "war aye dale")
+  type_keys(tab, "led")
+  expect status(tab) == ["Stuck jaw!", "The front teeth spell no 4-letter word for the tuna."]
+  expect tab.is_visible("Go back 2 bites")
+}
+
+test "the page counts the words that fit" {
+  tab = open_game()
+  eat(tab, "war aye")
+
+  // They're DALE, DEAL, LADE and LEAD.
+  expect status(tab)[1] == "The front teeth can spell 4 words of that length."
+}
+
+test "each hint gives another letter" {
+  tab = open_game()
+  tab.click("Hint")
+  expect status(tab)[1] == "Try a word that starts with W."
+  tab.click("Hint")
+  expect tab.is_visible("Bite WE")
+  tab.click("Hint")
+  tab.click("Hint")
+  expect status(tab)[1] == "Try WED."
+  tab.press("enter")
+  expect status(tab)[0] == "Bite the cod with 3 letters"
+}
+
+test "a hint admits it when no word can finish the meal" {
+  tab = open_game()
+  eat(tab, "war aye")
+  tab.click("Hint")
+  expect status(tab)[1] == "There are words to spell, but none that can finish this meal."
+  tab.click("Go back 1 bite")
+  expect status(tab)[0] == "Bite the cod with 3 letters" and tab.is_disabled("Bite")
+}

@@ -12,15 +12,28 @@ pub view Controls() {
       <p class.remark={session.remark is not none}>{session.remark else @detail}</p>
     </div>
     <div class="moves">
-      <button class="primary" disabled={session.play.picks.is_empty()} on.click={session.bite()}>
-        "Bite {session.play.word()}"
-      </button>
+      <MainButton/>
       <button disabled={session.play.picks.is_empty()} on.click={session.erase_letter()}>
         <Icon name={icons.delete}/>"Erase"
       </button>
       <button disabled={session.play.bites.is_empty()} on.click={session.undo()}>
         <Icon name={icons.undo_2}/>"Undo"
       </button>
+      <button disabled={session.standing != :playing} on.click={session.hint()}>
+        <Icon name={icons.lightbulb}/>"Hint"
+      </button>
     </div>
   </section>
+}
+
+view MainButton() {
+  if session.way_back is some(kept) and session.play.picks.is_empty() {
+    <button class="primary" on.click={session.rewind_to(kept)}>
+      "Go back {(session.play.bites.size - kept).with_noun("bite", "bites")}"
+    </button>
+  } else {
+    <button class="primary" disabled={session.play.picks.is_empty()} on.click={session.bite()}>
+      "Bite {session.play.word()}"
+    </button>
+  }
 }

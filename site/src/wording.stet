@@ -4,6 +4,7 @@ import ./rules/play { Play, Slip }
 import ./rules/standing { Standing, fitting_words }
 import ./rules/teeth { Tooth, is_gold }
 
+pub const dead_end = "There are words to spell, but none that can finish this meal."
 const meal_is_over = "There's nothing left to eat."
 
 pub fn headline(game: Game, standing: Standing) -> Text {
@@ -43,6 +44,12 @@ pub fn refusal(reason: Refusal, play: Play) -> Text {
     }
     :not_a_word => "The shark doesn't know {play.word()}. No tooth was worn."
   }
+}
+
+pub fn hint(play: Play, sheds_all_gold: Bool) -> Text {
+  is_whole = play.picks.size == play.letters_needed()
+  start = if is_whole { "Try {play.word()}." } else { "Try a word that starts with {play.word()}." }
+  if sheds_all_gold { start } else { "{start} Some gold is out of reach now." }
 }
 
 // Describes a column for someone who can't see it.

@@ -8,6 +8,8 @@ pub type Play {
   pub readonly bites: Route,
   pub readonly game: Game,
   pub readonly picks: Picks,
+  // Taking bites back doesn't clear this.
+  pub readonly is_hinted: Bool = false,
 }
   // However bites are made and taken back, the jaw is what the rules make of those that stand.
   claim if follow(@meal.start, @bites) returns replayed { replayed == some(@game) }
@@ -56,6 +58,14 @@ pub fn Play.type_letter(edit self, letter: u8) {
 pub fn Play.erase_letter(edit self) { _ = @picks.pop() }
 
 pub fn Play.clear_word(edit self) { @picks.clear() }
+
+pub fn Play.note_hint(edit self) { @is_hinted = true }
+
+// Replaces the word with these teeth. Fails with a Slip.
+pub fn Play.spell(edit self, picks: [Int]) {
+  @clear_word()
+  for column in picks { @toggle(column) }
+}
 
 // Bites with the word that's spelled, or fails with a Refusal.
 pub fn Play.bite(edit self) {
