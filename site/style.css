@@ -65,9 +65,56 @@ h1 { font-size: 1.05rem; font-weight: 800 }
   grid-column: 1 / -1;
   min-height: 3.1rem;
   font-size: 1.15rem;
-  font-weight: 800;
-  color: var(--ink);
-  background: var(--aqua);
+}
+
+button.primary { color: var(--ink); background: var(--aqua); font-weight: 800 }
+
+.eaten { display: none; flex-wrap: wrap; gap: 0.35rem; margin: 0; padding: 0; list-style: none }
+
+.eaten li {
+  margin: 0;
+  padding: 0.1rem 0.55rem;
+  border-radius: 1rem;
+  font-size: 0.85rem;
+  font-weight: 700;
+  color: var(--gold);
+  background: #ffffff14;
+}
+
+.pearls { display: grid; gap: 0.4rem; margin: 0; padding: 0; list-style: none }
+.pearl { display: flex; align-items: center; gap: 0.5rem; margin: 0 }
+.pearl small { margin-left: auto; font-size: inherit; font-weight: 700; color: inherit }
+.pearl.missed { color: #8fa9b8 }
+.pearl.missed .goal { text-decoration: line-through }
+
+.pearl::before {
+  content: "";
+  flex: none;
+  width: 1.1em;
+  height: 1.1em;
+  border-radius: 50%;
+  box-shadow: inset 0 0 0 2px #ffffff55;
+}
+
+.pearl.earned::before {
+  background: radial-gradient(circle at 35% 30%, white 15%, #efe2ff 50%, #b7a6d9);
+  box-shadow: 0 0 8px #ffffff99;
+}
+
+dialog { color: #f2fbff; background: #0c2c47; border-color: #ffffff22; border-radius: 22px }
+dialog.roomy { width: min(48rem, 100vw - 1.5rem); max-width: none }
+dialog button:not(.primary, .ghost, .plain) { color: inherit; background: #ffffff1a; border-color: transparent }
+.sheet-heading { display: flex; flex-wrap: nowrap; align-items: center; justify-content: space-between }
+.sheet-heading h2 { font-size: 1.35rem; font-weight: 800 }
+
+.necklace-card { display: block; width: 100%; height: auto; border-radius: 14px }
+.keepsake { display: grid; gap: 1.2rem; align-items: center }
+.keepsake .stack { --gap: 0.5rem }
+.keepsake .pearls { margin-bottom: 0.7rem }
+.keepsake button { width: 100%; min-height: 2.6rem }
+
+@media (min-width: 38rem) {
+  .keepsake { grid-template-columns: 1fr 14rem }
 }
 
 /* A wide window has a panel on each side of the shark. */
@@ -90,6 +137,7 @@ h1 { font-size: 1.05rem; font-weight: 800 }
     border-radius: 20px;
   }
 
+  .eaten { display: flex }
   h1 { font-size: 1.7rem; line-height: 1.1 }
   .controls h2 { min-height: 2lh; font-size: 1.35rem; line-height: 1.2; margin-bottom: 0.4rem }
 }

@@ -1,16 +1,21 @@
 // A word game in which a shark's teeth are the letters.
 import ./controls { Controls }
+import ./ending { Ending }
+import ./header { Header }
 import ./session
+import ./sheets
 import ./stage { Picture, Stage }
 
 view Page() {
   <main class="game dark" on.keydown={press_key(event)}>
     <Picture/>
-    <header class="panel">
-      <h1>"A Shark's Spare Letters"</h1>
-    </header>
+    <Header/>
     <Stage/>
     <Controls/>
+    match sheets.current {
+      some(:ending) => <Ending/>
+      none => {}
+    }
   </main>
 }
 

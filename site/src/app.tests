@@ -126,3 +126,11 @@ test "a hint admits it when no word can finish the meal" {
   tab.click("Go back 1 bite")
   expect status(tab)[0] == "Bite the cod with 3 letters" and tab.is_disabled("Bite")
 }
+
+test "the goals and the list of words follow the bites" {
+  tab = open_game()
+  eat(tab, "lad war")
+  expect tab.texts(css(".pearl"))
+    == ["To do: Eat every snack 2/4", "Earned: Shed the gold 1/1", "To do: Take no hints"]
+  expect tab.texts(css(".eaten li")) == ["LAD", "WAR"]
+}

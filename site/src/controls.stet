@@ -1,10 +1,12 @@
 // What to do next, and the buttons to do it with.
 import icons { Icon }
 import ./session
+import ./sheets
 import ./wording
 
 pub view Controls() {
   live detail = wording.detail(session.game, session.standing)
+  live words = session.play.words_eaten()
 
   <section class="panel controls" class.stuck={session.standing == :stuck} aria-label="Controls">
     <div role="status">
@@ -23,11 +25,18 @@ pub view Controls() {
         <Icon name={icons.lightbulb}/>"Hint"
       </button>
     </div>
+    if not @words.is_empty() {
+      <ol class="eaten" aria-label="Words so far">
+        for at, word in @words key at { <li>{word}</li> }
+      </ol>
+    }
   </section>
 }
 
 view MainButton() {
-  if session.way_back is some(kept) and session.play.picks.is_empty() {
+  if session.standing == :finished {
+    <button class="primary" on.click={sheets.show(:ending)}>"See your necklace"</button>
+  } else if session.way_back is some(kept) and session.play.picks.is_empty() {
     <button class="primary" on.click={session.rewind_to(kept)}>
       "Go back {(session.play.bites.size - kept).with_noun("bite", "bites")}"
     </button>

@@ -3,8 +3,11 @@ import ./effects
 import ./rules/advice { advise, letters_to_reveal }
 import ./rules/meal { Meal }
 import ./rules/play { Play }
+import ./rules/souvenir { souvenir_of }
 import ./rules/standing { standing_of }
 import ./rules/waters { MealName }
+import ./saved
+import ./sheets
 import ./wording
 
 pub var play = Play(Meal(MealName { waters: :lagoon, number: 1 }))
@@ -48,6 +51,10 @@ pub fn bite() {
   @play.bite() catch refusal { return refuse(wording.refusal(refusal, @play)) }
   effects.start_chomp(before, picks)
   look_for_way_back()
+  if souvenir_of(@play) is some(souvenir) {
+    saved.keep_souvenir(souvenir)
+    sheets.show_soon(:ending)
+  }
 }
 
 fn refuse(reason: Str) {
@@ -60,10 +67,21 @@ pub fn undo() {
 }
 
 pub fn rewind_to(bite_count: Int) {
-  @remark = none
   @play.rewind_to(bite_count)
+  start_afresh()
+}
+
+pub fn open(name: MealName) {
+  @play = Play(Meal(name))
+  start_afresh()
+}
+
+// Forgets all that was about the jaw that's just been replaced.
+fn start_afresh() {
+  @remark = none
   @way_back = none
   effects.settle()
+  sheets.close()
 }
 
 fn look_for_way_back() {

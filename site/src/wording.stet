@@ -1,8 +1,9 @@
 // What the page says.
 import ./rules/game { Game, Refusal }
 import ./rules/play { Play, Slip }
+import ./rules/souvenir { Souvenir }
 import ./rules/standing { Standing, fitting_words }
-import ./rules/teeth { Tooth, is_gold }
+import ./rules/teeth { Letter, Tooth, is_gold }
 
 pub const dead_end = "There are words to spell, but none that can finish this meal."
 const meal_is_over = "There's nothing left to eat."
@@ -65,10 +66,16 @@ pub fn column(teeth: [Tooth]) -> Text {
 // Describes the rest of the picture.
 pub fn picture(game: Game) -> Text {
   snacks = game.snacks.map(snack => "{snack.name} {snack.length}").join(", ")
-  necklace = game.necklace.map(letter => "{Char(letter)}").join(" ")
+  necklace = spelled_out(game.necklace)
   "A shark. Snacks to come: {or_none(snacks)}. Teeth on its necklace: {or_none(necklace)}."
 }
 
 fn or_none(list: Str) -> Str {
   if list.is_empty() { "none" } else { list }
+}
+
+fn spelled_out(letters: [Letter]) -> Text { letters.map(letter => "{Char(letter)}").join(" ") }
+
+pub fn souvenir(kept: Souvenir) -> Text {
+  "{kept.name.title()}, {kept.pearls().with_noun("pearl", "pearls")}: {spelled_out(kept.necklace)}"
 }

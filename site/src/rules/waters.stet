@@ -1,4 +1,5 @@
 // The places to eat, and how hard their meals are.
+import json { Json }
 import time
 
 // `rows` counts the front row. `gold` and `spares` are how many gold teeth a meal aims for, and how
@@ -12,6 +13,8 @@ pub table Waters | title: Str    | columns: Int | rows: Int | gold: Int | spares
   daily          | "Daily catch" | 7            | 4         | 2         | 4           | 30
 }
 
+pub Waters is Json
+
 // The length of word that each snack needs.
 pub fn Waters.courses(self) -> List<Int> {
   match self {
@@ -23,10 +26,20 @@ pub fn Waters.courses(self) -> List<Int> {
   }
 }
 
+pub fn Waters.deeper(self) -> Waters? {
+  match self {
+    :lagoon => :reef
+    :reef => :wreck
+    :wreck => :abyss
+    :abyss | :daily => none
+  }
+}
+
 pub type MealNumber = Int where 1 <= it <= 999_999
 
 // The same name always gives the same meal. A daily catch's number counts the days from 1970.
 pub data MealName { waters: Waters, number: MealNumber }
+pub MealName is Json
 
 pub fn daily_catch(day: time.Date) -> MealName {
   MealName { waters: :daily, number: MealNumber.of(day.day_number()) else 1 }

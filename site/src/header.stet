@@ -1,0 +1,35 @@
+// The meal's name and goals.
+import ./pearls { Pearl, earned_if }
+import ./session
+
+pub view Header() {
+  <header class="panel">
+    <h1>"A Shark's Spare Letters"</h1>
+    <h2>{session.play.meal.name.title()}</h2>
+    <Goals/>
+  </header>
+}
+
+view Goals() {
+  (start, game) = (session.play.meal.start, session.game)
+  is_finished = game.is_finished()
+  eaten = start.snacks.size - game.snacks.size
+  shed = start.gold_left() - game.gold_left()
+
+  <ul class="pearls" aria-label="Pearls">
+    <Pearl
+      goal="Eat every snack"
+      note="{eaten}/{start.snacks.size}"
+      state={earned_if(is_finished, :open)}
+    />
+    <Pearl
+      goal="Shed the gold"
+      note="{shed}/{start.gold_left()}"
+      state={earned_if(game.gold_left() == 0, if is_finished { :missed } else { :open })}
+    />
+    <Pearl
+      goal="Take no hints"
+      state={if session.play.is_hinted { :missed } else { earned_if(is_finished, :open) }}
+    />
+  </ul>
+}

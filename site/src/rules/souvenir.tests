@@ -1,0 +1,33 @@
+import ./helpers { first_lagoon, say }
+
+fn finish(words: Str, with_hint: Bool = false) -> Souvenir {
+  var play = first_lagoon()
+  if with_hint { play.note_hint() }
+  for word in words.words() {
+    say(edit play, word) catch _ { panic("{word} was refused") }
+  }
+
+  souvenir_of(play) else panic("the meal isn't finished")
+}
+
+expect souvenir_of(first_lagoon()) is none
+expect finish("LAD LAD DRAW REED").pearls() == 3
+expect finish("LAD LAD DRAW REED", with_hint: true).pearls() == 2
+expect finish("LAD LAD DARE REED").pearls() == 2
+expect finish("LAD LAD DARE REED", with_hint: true).pearls() == 1
+
+test "a meal's necklace is only replaced by a better one" {
+  (plain, best) = (finish("LAD LAD DARE REED"), finish("LAD LAD DRAW REED"))
+  var collection = Collection {}
+  collection.keep(plain)
+  collection.keep(best)
+  collection.keep(plain)
+  expect collection.souvenirs == [best]
+}
+
+test "the next meal is the first that has no necklace" {
+  first = finish("LAD LAD DRAW REED")
+  third = Souvenir { ..first, name: MealName { waters: :lagoon, number: 3 } }
+  collection = Collection { souvenirs: [third, first] }
+  expect collection.next_in(:lagoon).number == 2 and collection.next_in(:reef).number == 1
+}
