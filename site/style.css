@@ -113,6 +113,32 @@ dialog button:not(.primary, .ghost, .plain) { color: inherit; background: #fffff
 .keepsake .pearls { margin-bottom: 0.7rem }
 .keepsake button { width: 100%; min-height: 2.6rem }
 
+.waters { display: grid; gap: 0.5rem }
+
+.waters button {
+  display: grid;
+  justify-content: start;
+  gap: 0.1rem;
+  width: 100%;
+  padding: 0.7rem 1rem;
+  border-radius: 14px;
+  text-align: left;
+  color: white;
+  background: linear-gradient(100deg, var(--from) 55%, var(--to));
+}
+
+.waters button:hover, .gallery button:hover { filter: brightness(1.15) }
+.waters strong { font-size: 1.1rem }
+.waters small { color: inherit }
+.waters .lagoon { --from: #0c7490; --to: #3cc4c4 }
+.waters .reef { --from: #2450a8; --to: #b4509a }
+.waters .wreck { --from: #14504f; --to: #2f8583 }
+.waters .abyss { --from: #0a0d2e; --to: #3b2a7a }
+.waters .daily { --from: #55449a; --to: #f2a07b }
+
+.gallery { display: grid; grid-template-columns: repeat(auto-fill, minmax(9rem, 1fr)); gap: 0.7rem }
+.gallery button { padding: 0 }
+
 @media (min-width: 38rem) {
   .keepsake { grid-template-columns: 1fr 14rem }
 }

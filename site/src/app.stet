@@ -2,6 +2,7 @@
 import ./controls { Controls }
 import ./ending { Ending }
 import ./header { Header }
+import ./menu { Gallery, Menu }
 import ./session
 import ./sheets
 import ./stage { Picture, Stage }
@@ -14,6 +15,8 @@ view Page() {
     <Controls/>
     match sheets.current {
       some(:ending) => <Ending/>
+      some(:menu) => <Menu/>
+      some(:gallery) => <Gallery/>
       none => {}
     }
   </main>

@@ -26,7 +26,7 @@ pub view Ending() {
           <Icon name={icons.arrow_down}/>"Dive to the {deeper.title}"
         </button>
       }
-      <button on.click={session.open(souvenir.name)}>
+      <button on.click={session.replay(souvenir.name)}>
         <Icon name={icons.rotate_ccw}/>"Play this again"
       </button>
     </Keepsake>

@@ -1,12 +1,22 @@
 // The meal's name and goals.
+import icons { Icon }
 import ./pearls { Pearl, earned_if }
 import ./session
+import ./sheets
 
 pub view Header() {
   <header class="panel">
     <h1>"A Shark's Spare Letters"</h1>
     <h2>{session.play.meal.name.title()}</h2>
     <Goals/>
+    <nav>
+      <button class="ghost" on.click={sheets.show(:menu)}>
+        <Icon name={icons.waves}/><span>"Meals"</span>
+      </button>
+      <button class="ghost" on.click={sheets.show(:gallery)}>
+        <Icon name={icons.gem}/><span>"Necklaces"</span>
+      </button>
+    </nav>
   </header>
 }
 

@@ -1,26 +1,35 @@
 // The meal that's being played, and all that a player can do to it.
+import router
 import ./effects
-import ./rules/advice { advise, letters_to_reveal }
+import ./rules/advice { advise, last_hope, letters_to_reveal }
 import ./rules/meal { Meal }
 import ./rules/play { Play }
 import ./rules/souvenir { souvenir_of }
 import ./rules/standing { standing_of }
-import ./rules/waters { MealName }
+import ./rules/waters { MealName, read_slug }
 import ./saved
 import ./sheets
 import ./wording
 
-pub var play = Play(Meal(MealName { waters: :lagoon, number: 1 }))
+pub var play =
+  saved.attempts.resume(read_slug(router.query("meal") else "") else saved.attempts.latest())
 
 // What the page said about the player's last move, if that needed a reply.
 pub var remark: Text? = none
 
-// How many bites to keep, once the player has learned that the meal can't be finished from here.
-pub var way_back: Int? = none
+// A hint has told the player that the meal can't be finished from here.
+var knows_it_is_hopeless = false
 
 // The game is named here so that listing its bites isn't repeated for each letter that's picked.
 pub live game = @play.game
 pub live standing = standing_of(@game)
+
+// How many bites to keep, when the player needs to go back.
+pub live way_back: Int? = if @standing == :stuck or @knows_it_is_hopeless {
+  last_hope(@play)
+} else {
+  none
+}
 
 pub fn toggle(column: Int) {
   if @standing != :playing { return }
@@ -50,7 +59,8 @@ pub fn bite() {
   (before, picks) = (copy @play.game, copy @play.picks)
   @play.bite() catch refusal { return refuse(wording.refusal(refusal, @play)) }
   effects.start_chomp(before, picks)
-  look_for_way_back()
+  @knows_it_is_hopeless = false
+  saved.keep_progress(@play)
   if souvenir_of(@play) is some(souvenir) {
     saved.keep_souvenir(souvenir)
     sheets.show_soon(:ending)
@@ -71,30 +81,34 @@ pub fn rewind_to(bite_count: Int) {
   start_afresh()
 }
 
-pub fn open(name: MealName) {
-  @play = Play(Meal(name))
+// Goes on with a meal from where it was left.
+pub fn open(name: MealName) { serve(saved.attempts.resume(name)) }
+
+pub fn replay(name: MealName) { serve(Play(Meal(name))) }
+
+fn serve(take play: Play) {
+  router.replace("?meal={play.meal.name.slug()}")
+  @play = play
   start_afresh()
 }
 
 // Forgets all that was about the jaw that's just been replaced.
 fn start_afresh() {
   @remark = none
-  @way_back = none
+  @knows_it_is_hopeless = false
   effects.settle()
   sheets.close()
-}
-
-fn look_for_way_back() {
-  if @standing == :stuck and advise(@play) is :go_back(kept) { @way_back = kept }
+  saved.keep_progress(@play)
 }
 
 pub fn hint() {
   if @standing != :playing { return }
   @play.note_hint()
+  saved.keep_progress(@play)
   match advise(@play) {
-    :go_back(kept) => {
+    :go_back(_) => {
       @play.clear_word()
-      @way_back = kept
+      @knows_it_is_hopeless = true
       @remark = wording.dead_end
     }
     :bite(picks, sheds_all_gold) => {

@@ -1,9 +1,10 @@
 // What the page says.
 import ./rules/game { Game, Refusal }
 import ./rules/play { Play, Slip }
-import ./rules/souvenir { Souvenir }
+import ./rules/souvenir { Collection, Souvenir }
 import ./rules/standing { Standing, fitting_words }
 import ./rules/teeth { Letter, Tooth, is_gold }
+import ./rules/waters { Waters }
 
 pub const dead_end = "There are words to spell, but none that can finish this meal."
 const meal_is_over = "There's nothing left to eat."
@@ -78,4 +79,22 @@ fn spelled_out(letters: [Letter]) -> Text { letters.map(letter => "{Char(letter)
 
 pub fn souvenir(kept: Souvenir) -> Text {
   "{kept.name.title()}, {kept.pearls().with_noun("pearl", "pearls")}: {spelled_out(kept.necklace)}"
+}
+
+pub fn collection(kept: Collection) -> Text {
+  all = kept.souvenirs
+  if all.is_empty() {
+    return "None yet. Finish a meal, and its fallen teeth will hang here."
+  }
+
+  "{all.size.with_noun("necklace", "necklaces")}, with {teeth(all.sum(one => one.necklace.size))}"
+    + " and {all.sum(one => one.pearls()).with_noun("pearl", "pearls")}."
+}
+
+pub table waters(place: Waters) -> Str {
+  :lagoon => "Short words, and room for mistakes."
+  :reef   => "It pays to watch the spare rows."
+  :wreck  => "A careless shark seldom finishes."
+  :abyss  => "Plan every tooth."
+  :daily  => "The same meal for everyone today."
 }

@@ -30,7 +30,7 @@ fn plainest_route(game: Game, goal: Goal) -> Route? {
 }
 
 // The most bites that can be kept, with the meal still possible to finish.
-fn last_hope(play: Play) -> Int {
+pub fn last_hope(play: Play) -> Int {
   for kept in reverse 1..play.bites.size {
     if plainest_route(play.game_after(kept), :finish) is not none { return kept }
   }

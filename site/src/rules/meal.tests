@@ -1,6 +1,6 @@
 import time
 import ./helpers { jaw_of }
-import ./waters { MealNumber, daily_catch }
+import ./waters { MealNumber, daily_catch, read_slug }
 import ./words { everyday_words }
 
 fn check_meal(name: MealName) {
@@ -57,3 +57,5 @@ test "a daily catch is named for its day" {
   expect daily_catch(day).title() == "Catch of 2027-03-01"
   expect MealName { waters: :reef, number: 12 }.title() == "Reef 12"
 }
+
+test "a name survives a link" (name: MealName) { expect read_slug(name.slug()) == name }

@@ -49,3 +49,11 @@ pub fn MealName.title(self) -> Text {
   if @waters != :daily { return "{@waters.title} {@number}" }
   "Catch of {time.Date.from_day_number(@number)}"
 }
+
+// The name as it's written in a link, such as "reef-12".
+pub fn MealName.slug(self) -> Text { "{@waters.name}-{@number}" }
+
+pub fn read_slug(slug: Str) -> MealName? {
+  (waters, number) = slug.cut('-')
+  MealName { waters: try Waters.from_name(waters), number: try MealNumber.of(try number?.to_int()) }
+}
