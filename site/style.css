@@ -43,9 +43,33 @@
   .tooth:hover { background: #ffffff24 }
 }
 
-.panel { display: grid; gap: 0.6rem; padding: 0.7rem 0.9rem; background: #08233ad9 }
-header.panel { grid-area: header }
-h1 { font-size: 1.05rem; font-weight: 800 }
+.panel { display: grid; gap: 0.4rem; padding: 0.6rem 0.9rem 0.7rem; background: #0a2842 }
+.panel :is(h1, h2, p) { margin: 0 }
+
+header.panel {
+  grid-area: header;
+  grid-template: "title nav" "meal nav" "pearls pearls" / minmax(0, 1fr) auto;
+  gap: 0;
+  padding: 0.45rem 0.5rem 0.5rem 0.9rem;
+}
+
+h1 { grid-area: title; font-size: 0.8rem; font-weight: 700; line-height: 1.3 }
+.panel > h2 { grid-area: meal; font-size: 1.05rem; font-weight: 800; line-height: 1.2; color: var(--aqua) }
+
+.panel > .pearls {
+  grid-area: pearls;
+  display: flex;
+  justify-content: space-between;
+  margin: 0.3rem 0.4rem 0 0;
+  font-size: min(0.8rem, 2.65vw);
+}
+
+.panel nav { grid-area: nav; display: flex; flex-wrap: nowrap; align-items: center; gap: 0 }
+.panel nav button { padding-inline: 0.6rem; color: inherit }
+.panel nav button:hover { background: #ffffff1a }
+
+/* Only the icons show here, but a screen reader still finds the words. */
+.panel nav span { position: absolute; clip-path: inset(50%); width: 1px; overflow: hidden }
 
 .controls { grid-area: controls }
 .controls h2 { font-size: 1.15rem; font-weight: 800 }
@@ -53,19 +77,23 @@ h1 { font-size: 1.05rem; font-weight: 800 }
 /* There's room for two lines, so that the stage doesn't move when the message changes. */
 .controls p { min-height: 2lh; font-size: 0.92rem; line-height: 1.35; color: #bfe0ee }
 .controls .remark { color: var(--gold) }
-.controls.stuck { background: #6d1330f2 }
+.controls.stuck { background: #6d1330 }
 .controls.stuck p { color: #ffe3ea }
 
-.moves { display: grid; grid-template-columns: repeat(3, 1fr); gap: 0.5rem }
-.moves button { min-height: 2.75rem; padding-inline: 0.4rem; touch-action: manipulation }
-.moves button:not(.primary) { color: inherit; background: #ffffff1a; border-color: transparent }
-.moves button:not(.primary):enabled:hover { background: #ffffff30 }
+.moves { display: grid; grid-template-columns: minmax(0, 1fr) repeat(3, 3.2rem); gap: 0.4rem }
+.moves button { min-height: 3.1rem; padding: 0.2rem; touch-action: manipulation }
 
-.moves .primary {
-  grid-column: 1 / -1;
-  min-height: 3.1rem;
-  font-size: 1.15rem;
+.moves button:not(.primary) {
+  flex-direction: column;
+  gap: 0.15rem;
+  font-size: 0.78rem;
+  color: inherit;
+  background: #ffffff1a;
+  border-color: transparent;
 }
+
+.moves button:not(.primary):enabled:hover { background: #ffffff30 }
+.moves .primary { font-size: 1.05rem; line-height: 1.1; white-space: normal }
 
 button.primary { color: var(--ink); background: var(--aqua); font-weight: 800 }
 
@@ -113,6 +141,10 @@ dialog button:not(.primary, .ghost, .plain) { color: inherit; background: #fffff
 .keepsake .pearls { margin-bottom: 0.7rem }
 .keepsake button { width: 100%; min-height: 2.6rem }
 
+.help ol { display: grid; gap: 0.5rem; padding-left: 1.3rem }
+.help b { color: var(--gold) }
+.help p { font-size: 0.9rem; line-height: 1.7; color: #bfe0ee }
+
 .waters { display: grid; gap: 0.5rem }
 
 .waters button {
@@ -146,14 +178,14 @@ dialog button:not(.primary, .ghost, .plain) { color: inherit; background: #fffff
 /* A wide window has a panel on each side of the shark. */
 @media (min-aspect-ratio: 5 / 4) {
   .game {
-    --side: clamp(13rem, 22vw, 19rem);
+    --side: clamp(14rem, 22vw, 19rem);
     grid-template: "header stage controls" minmax(0, 1fr) / var(--side) minmax(0, 130vh) var(--side);
     justify-content: center;
     column-gap: 1rem;
     padding-inline: 1rem;
   }
 
-  .panel {
+  .panel, header.panel {
     align-self: start;
     gap: 0.9rem;
     max-height: calc(100% - 2rem);
@@ -161,9 +193,21 @@ dialog button:not(.primary, .ghost, .plain) { color: inherit; background: #fffff
     padding: 1.1rem;
     overflow-y: auto;
     border-radius: 20px;
+    background: #08233ae0;
   }
 
+  .moves { grid-template-columns: repeat(3, minmax(0, 1fr)) }
+  .moves .primary { grid-column: 1 / -1; font-size: 1.15rem }
   .eaten { display: flex }
-  h1 { font-size: 1.7rem; line-height: 1.1 }
-  .controls h2 { min-height: 2lh; font-size: 1.35rem; line-height: 1.2; margin-bottom: 0.4rem }
+  header.panel { grid-template: "title" "meal" "pearls" "nav" / minmax(0, 1fr) }
+  h1 { font-size: clamp(1.1rem, 2.1vw, 1.7rem); font-weight: 800; line-height: 1.1 }
+  .panel > h2 { font-size: 1.15rem }
+  .panel > .pearls { display: grid; justify-content: stretch; margin: 0; font-size: 0.92rem }
+  .panel nav { display: grid; margin-inline: -0.5rem; padding-top: 0.5rem; border-top: 1px solid #ffffff22 }
+  .panel nav button { justify-content: start }
+  .panel nav span { position: static; clip-path: none; width: auto }
+
+  /* The buttons stay put while the message above them changes length. */
+  .controls [role="status"] { min-height: 7.5rem }
+  .controls h2 { font-size: 1.35rem; line-height: 1.2; margin-bottom: 0.4rem }
 }

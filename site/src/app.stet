@@ -2,6 +2,7 @@
 import ./controls { Controls }
 import ./ending { Ending }
 import ./header { Header }
+import ./help { Help }
 import ./menu { Gallery, Menu }
 import ./session
 import ./sheets
@@ -17,6 +18,7 @@ view Page() {
       some(:ending) => <Ending/>
       some(:menu) => <Menu/>
       some(:gallery) => <Gallery/>
+      some(:help) => <Help/>
       none => {}
     }
   </main>

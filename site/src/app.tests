@@ -134,3 +134,41 @@ test "the goals and the list of words follow the bites" {
     == ["To do: Eat every snack 2/4", "Earned: Shed the gold 1/1", "To do: Take no hints"]
   expect tab.texts(css(".eaten li")) == ["LAD", "WAR"]
 }
+
+test "a whole word says what it would do to the jaw" {
+  tab = open_game()
+  type_keys(tab, "lad")
+  expect status(tab)[1] == "LAD drops no teeth."
+  tab.press("escape")
+  type_keys(tab, "raw")
+  expect status(tab)[1] == "RAW drops R and W, bringing up Y and E."
+  tab.press("enter")
+  type_keys(tab, "dye")
+  expect status(tab)[1] == "DYE drops Y and E, and leaves 2 gaps."
+
+  // The other E has dots to spare.
+  tab.click(tooth(5))
+  expect status(tab)[1] == "DYE drops Y, and leaves 1 gap."
+}
+
+test "a newcomer is told what to do, and can read the rules" {
+  tab = open_game()
+  expect status(tab)[1].starts_with("Tap or type the big front teeth")
+  tab.click("How to play")
+  expect tab.is_visible("Every tooth you use loses one dot.")
+  tab.click("Close")
+  eat(tab, "lad")
+  expect status(tab)[1].starts_with("A tooth with no dots drops")
+}
+
+test "the page fits a phone, a phone on its side and a tablet" {
+  tab = open_game("/?meal=abyss-1")
+  (width, height) = each((360, 640), (800, 380), (820, 1100))
+  tab.resize(width, height)
+  expect not tab.overflows_horizontally(css("html"))
+    and not tab.overflows_horizontally(css(".panel"))
+  stage = tab.bounding_box(css("#stage"))
+  expect stage.y + stage.height <= F64(height) + 1.0
+  expect not tab.bounding_boxes(css(".panel")).any(panel => panel.overlaps(stage))
+  expect tab.bounding_box(tooth(0)).width >= 32.0
+}

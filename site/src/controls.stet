@@ -1,17 +1,26 @@
 // What to do next, and the buttons to do it with.
 import icons { Icon }
+import ./saved
 import ./session
 import ./sheets
 import ./wording
 
 pub view Controls() {
   live detail = wording.detail(session.game, session.standing)
+  live lesson = if saved.collection.souvenirs.is_empty() and session.standing == :playing {
+    wording.lesson(session.play.bites.size)
+  } else {
+    none
+  }
+
   live words = session.play.words_eaten()
 
   <section class="panel controls" class.stuck={session.standing == :stuck} aria-label="Controls">
     <div role="status">
       <h2>{wording.headline(session.game, session.standing)}</h2>
-      <p class.remark={session.remark is not none}>{session.remark else @detail}</p>
+      <p class.remark={session.remark is not none}>
+        {session.remark else wording.preview(session.play) else @lesson else @detail}
+      </p>
     </div>
     <div class="moves">
       <MainButton/>

@@ -16,6 +16,9 @@ pub view Header() {
       <button class="ghost" on.click={sheets.show(:gallery)}>
         <Icon name={icons.gem}/><span>"Necklaces"</span>
       </button>
+      <button class="ghost" on.click={sheets.show(:help)}>
+        <Icon name={icons.circle_help}/><span>"How to play"</span>
+      </button>
     </nav>
   </header>
 }

@@ -24,6 +24,35 @@ pub fn detail(game: Game, standing: Standing) -> Text {
   "The front teeth can spell {fitting_words(game).size.with_noun("word", "words")} of that length."
 }
 
+// What biting with the word that's spelled would do to the jaw, if it's a word.
+pub fn preview(play: Play) -> Text? {
+  game = play.game
+  if game.refusal(play.picks) is not none { return none }
+  dropping = play.picks.filter(column => game.front(column).wear == 1)
+  if dropping.is_empty() { return "{play.word()} drops no teeth." }
+
+  fallen = listed(dropping.map(column => game.front(column).letter))
+  rising = dropping.filter_map(column => game.columns[column].get(1)?.letter)
+  gaps = dropping.size - rising.size
+  var text = "{play.word()} drops {fallen}"
+  if not rising.is_empty() { text.add(", bringing up {listed(rising)}") }
+  if gaps > 0 { text.add(", and leaves {gaps.with_noun("gap", "gaps")}") }
+  "{text}."
+}
+
+fn listed(letters: [Letter]) -> Text {
+  names = letters.map(letter => "{Char(letter)}")
+  if names.size < 2 { return names.join("") }
+  "{names[..names.size - 1].join(", ")} and {names[names.size - 1]}"
+}
+
+// The first bites of someone's first meal come with a lesson.
+pub table lesson(bites_made: Int) -> Str? {
+  0    => "Tap or type the big front teeth to spell a word. Each use wears off one dot."
+  1    => "A tooth with no dots drops, and the one below moves up. Try to shed the gold."
+  else => none
+}
+
 pub fn teeth(count: Int) -> Text { count.with_noun("tooth", "teeth") }
 
 pub fn slip(reason: Slip) -> Text {

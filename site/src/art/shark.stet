@@ -24,7 +24,7 @@ pub fn draw_shark(pen: Pen, layout: Layout, pose: Pose) {
   draw_head(pen, drop)
   both_sides(pen, () => {
     for slit in 0..3 {
-      stroke(pen, "M371 {600 + slit * 30} q9 12 18 8", dark_skin, 4.0)
+      stroke(pen, "M369 {550 + slit * 26} q9 12 18 8", dark_skin, 4.0)
     }
 
     placed(pen, Point { x: 158.0, y: 204.0 + drop * 0.7 }, () => draw_eye(pen, pose))

@@ -1,0 +1,34 @@
+// The rules, for a player.
+import widgets/dialog { Dialog }
+import ./sheets { SheetHeading }
+
+pub view Help() {
+  <Dialog class="dark help" aria-label="How to play" on.close={sheets.close()}>
+    <SheetHeading title="How to play"/>
+    <ol>
+      <li>
+        <b>"Spell a word from the front teeth."</b>
+        " Each snack takes an exact number of letters, and each letter takes its own tooth."
+      </li>
+      <li>
+        <b>"Every tooth you use loses one dot."</b>
+        " After its last, it drops onto your necklace, and the spare below it moves up."
+      </li>
+      <li>
+        <b>"Look ahead."</b>
+        " Wear out awkward letters to reach better ones, and don't run out of vowels. If no word"
+        " fits, the jaw is stuck, and you can go back for free."
+      </li>
+      <li>
+        <b>"Earn three pearls:"</b>
+        " eat every snack, shed every gold tooth, and take no hints. Every meal allows all three."
+      </li>
+    </ol>
+    <p>
+      "You can type, too. " <kbd>"Enter"</kbd> " bites, " <kbd>"Backspace"</kbd> " erases and "
+      <kbd>"Esc"</kbd> " clears. If two teeth have the same letter, typing takes the left one, and "
+      <kbd>"1"</kbd> " to " <kbd>"7"</kbd> " pick a tooth by its place."
+    </p>
+    <p>"To share a meal, choose it from Meals and send the page's address."</p>
+  </Dialog>
+}
