@@ -172,3 +172,21 @@ test "the page fits a phone, a phone on its side and a tablet" {
   expect not tab.bounding_boxes(css(".panel")).any(panel => panel.overlaps(stage))
   expect tab.bounding_box(tooth(0)).width >= 32.0
 }
+
+test "a double click on Bite doesn't also take back the bite that got stuck" {
+  tab = open_game()
+  eat(tab, "war aye")
+  type_keys(tab, "dale")
+  tab.double_click("Bite DALE")
+  expect status(tab)[0] == "Stuck jaw!"
+}
+
+test "tapping a spare tooth says why it can't be used" {
+  tab = open_game()
+  stage = tab.bounding_box(css("#stage"))
+  tab.point_at(css("#stage"), stage.width * 0.43, stage.height * 0.81)
+  tab.pointer_down()
+  tab.pointer_up()
+  expect status(tab)[1] == "Spares can't be used until the teeth above them drop."
+  expect tab.is_disabled("Bite")
+}

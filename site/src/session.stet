@@ -43,6 +43,10 @@ pub fn type_letter(letter: u8) {
   @play.type_letter(letter) catch slip { refuse(wording.slip(slip)) }
 }
 
+pub fn touch_spare() {
+  if @standing == :playing { refuse(wording.spares_must_wait) }
+}
+
 pub fn erase_letter() {
   @remark = none
   @play.erase_letter()
