@@ -65,7 +65,7 @@ h1 { grid-area: title; font-size: 0.8rem; font-weight: 700; line-height: 1.3 }
 }
 
 .panel nav { grid-area: nav; display: flex; flex-wrap: nowrap; align-items: center; gap: 0 }
-.panel nav button { padding-inline: 0.6rem; color: inherit }
+.panel nav button { padding-inline: 0.55rem; color: inherit }
 .panel nav button:hover { background: #ffffff1a }
 
 /* Only the icons show here, but a screen reader still finds the words. */

@@ -1,6 +1,7 @@
 // The meal's name and goals.
 import icons { Icon }
 import ./pearls { Pearl, earned_if }
+import ./saved
 import ./session
 import ./sheets
 
@@ -18,6 +19,12 @@ pub view Header() {
       </button>
       <button class="ghost" on.click={sheets.show(:help)}>
         <Icon name={icons.circle_help}/><span>"How to play"</span>
+      </button>
+      <button class="ghost" on.click={saved.toggle_sound()}>
+        <Icon name={if saved.is_muted { icons.volume_x } else { icons.volume_2 }}/>
+        <span>
+          if saved.is_muted { "Sound is off" } else { "Sound is on" }
+        </span>
       </button>
     </nav>
   </header>

@@ -84,3 +84,10 @@ test "the game goes on when storage is full" {
   tab.click("See your necklace")
   expect tab.is_visible("A necklace of 6 teeth") and tab.is_visible("Play Lagoon 2")
 }
+
+test "the sound stays off once it's turned off" {
+  tab = open_game()
+  tab.click("Sound is on")
+  tab.reload()
+  expect tab.is_visible("Sound is off")
+}

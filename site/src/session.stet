@@ -9,6 +9,7 @@ import ./rules/standing { standing_of }
 import ./rules/waters { MealName, read_slug }
 import ./saved
 import ./sheets
+import ./sound
 import ./wording
 
 pub var play =
@@ -34,13 +35,15 @@ pub live way_back: Int? = if @standing == :stuck or @knows_it_is_hopeless {
 pub fn toggle(column: Int) {
   if @standing != :playing { return }
   @remark = none
-  @play.toggle(column) catch slip { refuse(wording.slip(slip)) }
+  @play.toggle(column) catch slip { return refuse(wording.slip(slip)) }
+  sound.tap(@play.picks.size)
 }
 
 pub fn type_letter(letter: u8) {
   if @standing != :playing { return }
   @remark = none
-  @play.type_letter(letter) catch slip { refuse(wording.slip(slip)) }
+  @play.type_letter(letter) catch slip { return refuse(wording.slip(slip)) }
+  sound.tap(@play.picks.size)
 }
 
 pub fn touch_spare() {
@@ -63,10 +66,13 @@ pub fn bite() {
   (before, picks) = (copy @play.game, copy @play.picks)
   @play.bite() catch refusal { return refuse(wording.refusal(refusal, @play)) }
   effects.start_chomp(before, picks)
+  sound.chomp(@game.necklace.size - before.necklace.size)
+  if @standing == :stuck { sound.stuck() }
   @knows_it_is_hopeless = false
   saved.keep_progress(@play)
   if souvenir_of(@play) is some(souvenir) {
     saved.keep_souvenir(souvenir)
+    sound.fanfare()
     sheets.show_soon(:ending)
   }
 }
@@ -74,6 +80,7 @@ pub fn bite() {
 fn refuse(reason: Str) {
   @remark = reason
   effects.start_shake()
+  sound.refuse()
 }
 
 pub fn undo() {
