@@ -30,6 +30,8 @@
 .stage-room { grid-area: stage; container-type: size; display: grid; place-items: center }
 #stage { position: relative; outline: none }
 
+.spares { position: absolute; inset-inline: 4% }
+
 .tooth {
   position: absolute;
   min-width: 0;

@@ -46,8 +46,7 @@ view MainButton() {
   if session.standing == :finished {
     <button class="primary" on.click={sheets.show(:ending)}>"See your necklace"</button>
   } else if session.way_back is some(kept) and session.play.picks.is_empty() {
-    // This takes Bite's place, so the second half of a double click on that mustn't press it.
-    <button class="primary" on.click={if event.click_count < 2 { session.rewind_to(kept) }}>
+    <button class="primary" on.click={session.rewind_to(kept)}>
       "Go back {(session.play.bites.size - kept).with_noun("bite", "bites")}"
     </button>
   } else {

@@ -72,14 +72,17 @@ pub view Stage() {
       style.aspect-ratio={stage_width / @layout.height()}
       style.width="min(100cqw, {100.0 * stage_width / @layout.height()}cqh)"
       on.keydown={bite_on_enter(event)}
-      on.click={
-        y = event.y * stage_width / event.width
-        if event.target_is_self and gum_line < y < @layout.chin() { session.touch_spare() }
-      }
     >
       for column in 0..session.game.columns.size {
         <ColumnButton layout={@layout} column={column}/>
       }
+      <div
+        class="spares"
+        role="presentation"
+        style.top="{100.0 * (gum_line + 24.0) / @layout.height()}%"
+        style.bottom="{100.0 * (1.0 - @layout.chin() / @layout.height())}%"
+        on.click={session.touch_spare()}
+      ></div>
     </div>
   </div>
 }
