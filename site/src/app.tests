@@ -190,3 +190,10 @@ test "tapping a spare tooth says why it can't be used" {
   expect status(tab)[1] == "Spares can't be used until the teeth above them drop."
   expect tab.is_disabled("Bite")
 }
+
+test "random clicks, keys and reloads break nothing" {
+  set_time_limit(120s)
+  tab = open_game()
+  eat(tab, "war aye")
+  tab.run_random_steps(60)
+}

@@ -77,3 +77,24 @@ test "with reduced motion, a bite shows at once" {
   expect front_dots(tab) == [3, 2, 2, 1, 1, 3]
   expect color(tab, -20.0, 738.0) == gold
 }
+
+test "each tooth is drawn with its own letter" {
+  // This meal's front row is N R I O T W. An I has ink in its middle, and an O has a hole.
+  tab = open_game("/?meal=lagoon-2")
+  wait(1s)
+  expect color(tab, column_x(2), 518.0) == dark and color(tab, column_x(3), 518.0) == ivory
+
+  // The I drops, and the O behind it moves up.
+  eat(tab, "win")
+  wait(2s)
+  expect color(tab, column_x(2), 518.0) == ivory
+}
+
+test "the mouth has a box for each letter of the word, filled from the left" {
+  tab = open_game()
+  eat(tab, "lad lad")
+  type_keys(tab, "dra")
+  wait(2s)
+  expect [-87.0, -29.0, 29.0, 87.0].map(x => color(tab, x, 386.0) == ivory)
+    == [true, true, true, false]
+}

@@ -1,8 +1,5 @@
 // The built-in words, in capitals.
 
-pub const shortest_word = 3
-pub const longest_word = 6
-
 const everyday_file: [u8] = embed "words/everyday.txt"
 const other_file: [u8] = embed "words/other.txt"
 
