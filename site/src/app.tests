@@ -197,3 +197,11 @@ test "random clicks, keys and reloads break nothing" {
   eat(tab, "war aye")
   tab.run_random_steps(60)
 }
+
+test "a hint says so when some gold can no longer be shed" {
+  // This meal's K has three dots, and after these two words there are only two snacks left.
+  tab = open_game("/?meal=lagoon-3")
+  eat(tab, "yet sat")
+  tab.click("Hint")
+  expect status(tab)[1].ends_with(". Some gold is out of reach now.")
+}

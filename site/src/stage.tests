@@ -98,3 +98,20 @@ test "the mouth has a box for each letter of the word, filled from the left" {
   expect [-87.0, -29.0, 29.0, 87.0].map(x => color(tab, x, 386.0) == ivory)
     == [true, true, true, false]
 }
+
+test "the snacks to come line up from the left" {
+  tab = open_game()
+  tab.set_reduced_motion(true)
+  wait(1s)
+  cod = TestColor { r: 0xc9, g: 0xb3, b: 0x6b, a: 255 }
+  tuna = TestColor { r: 0x5b, g: 0x8f, b: 0xe0, a: 255 }
+  expect color(tab, -98.0, 37.0) == cod and color(tab, 102.0, 40.0) == tuna
+}
+
+test "only a spare that the word would bring up is lit" {
+  tab = open_game()
+  type_keys(tab, "law")
+  wait(1s)
+  glow = TestColor { r: 0x5f, g: 0xf5, b: 0xe0, a: 255 }
+  expect color(tab, column_x(3), 642.8) == glow and color(tab, column_x(2), 642.8) != glow
+}
