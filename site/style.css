@@ -145,6 +145,7 @@ dialog button:not(.primary, .ghost, .plain) { color: inherit; background: #fffff
 
 .help ol { display: grid; gap: 0.5rem; padding-left: 1.3rem }
 .help b { color: var(--gold) }
+.help kbd { color: white; background: #ffffff1a }
 .help p { font-size: 0.9rem; line-height: 1.7; color: #bfe0ee }
 
 .waters { display: grid; gap: 0.5rem }
