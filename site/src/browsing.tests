@@ -26,4 +26,12 @@ pub fn columns(tab: BrowserTab) -> List<Text> {
   List.filled_by(tab.count(css(".tooth")), column => tab.name_of(tooth(column)))
 }
 
+// The columns' labels, written as the rules' tests write a jaw.
+pub fn labeled_jaw(tab: BrowserTab) -> Text {
+  columns(tab)
+    .map(label => label.replace("gold ", "").replace(", then", "").replace(" ", ""))
+    .join(" ")
+    .replace("Gap", "-")
+}
+
 pub fn status(tab: BrowserTab) -> List<Text> { tab.texts(css(".controls [role=status] > *")) }

@@ -1,5 +1,6 @@
-import test_tabs { css, role }
-import ./browsing { columns, eat, open_game, status, type_keys }
+import test_tabs { css, open_blank_tab, role }
+import ./browsing { columns, eat, labeled_jaw, open_game, status, type_keys }
+import ./rules/helpers { pinned_meals }
 
 with test_tabs
 
@@ -33,6 +34,30 @@ test "a meal waits while another is played" {
 
 test "a link opens its meal" { expect open_game("/?meal=wreck-12").is_visible("Wreck 12") }
 
+// The rules' own tests run as native code, but the page deals in JavaScript.
+test "a link deals the jaw and the snacks that it always has" {
+  pinned = each(pinned_meals)
+  tab = open_game("/?meal={pinned.slug}")
+  expect labeled_jaw(tab) == pinned.jaw
+  snacks = pinned.snacks.words().list().map(name => "{name} {name.size}").join(", ")
+  expect tab.name_of(css("#picture")).contains("Snacks to come: {snacks}.")
+}
+
+test "what the first version saved still opens" {
+  tab = open_blank_tab()
+  tab.set_frame_rate(4)
+  attempt = `{"name":{"waters":"abyss","number":1},"bites":[[0,4,6,3]],"is_hinted":true}`
+  souvenir = `{"name":{"waters":"lagoon","number":1},"necklace":[76,68,65,82],`
+    + `"words":["LAD","LAD","DARE","REED"],"has_all_gold":false,"is_unaided":true}`
+  tab.store(:local, "attempts", `{"all":[` + attempt + "]}")
+  tab.store(:local, "necklaces", `{"souvenirs":[` + souvenir + "]}")
+  tab.visit("/")
+  expect tab.is_visible("Abyss 1") and tab.texts(css(".eaten li")) == ["TIDE"]
+  expect tab.texts(css(".pearl"))[2] == "Missed: Take no hints"
+  tab.click("Necklaces")
+  expect tab.is_visible("Lagoon 1, 2 pearls: L D A R")
+}
+
 test "a broken link or broken storage opens the first meal" {
   tab = open_game("/?meal={each("reef-0", "pond-1", "reef", "reef-99999999999999999999")}")
   expect tab.is_visible("Lagoon 1")
@@ -47,6 +72,24 @@ test "the daily catch is today's" {
   tab.click("Meals")
   tab.click("Catch of 2027-03-01")
   expect tab.texts(css(".pearl"))[0] == "To do: Eat every snack 0/7"
+}
+
+test "the daily catch goes by the player's own date, and a date has one meal everywhere" {
+  // It's just after 09:00 UTC on March 1, which is still February in Honolulu.
+  march_1 = "S2B3C2 E3N2N2 E3R2A3 L2A3E2 T3S2 F1I2 N1K3"
+  (zone, title, jaw) = each(
+    ("Europe/London", "Catch of 2027-03-01", march_1),
+    ("Pacific/Kiritimati", "Catch of 2027-03-01", march_1),
+    ("Pacific/Honolulu", "Catch of 2027-02-28", "E2G3L3 W3E3T2 H2A2S1 T3T2 A3E2 D1F2 I3N1R2"),
+  )
+
+  tab = open_blank_tab()
+  tab.set_frame_rate(4)
+  tab.set_time_zone(zone)
+  tab.visit("/")
+  tab.click("Meals")
+  tab.click(title)
+  expect labeled_jaw(tab) == jaw
 }
 
 test "keys don't reach the jaw behind a dialog" {

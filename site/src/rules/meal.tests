@@ -1,5 +1,7 @@
+import codec
+import sha256
 import time
-import ./helpers { jaw_of }
+import ./helpers { jaw_of, pinned_meals, snacks_of }
 import ./waters { MealNumber, daily_catch, read_slug }
 import ./words { everyday_words }
 
@@ -28,12 +30,36 @@ test "so does a meal with any number" (waters: Waters, number: MealNumber) {
   check_meal(MealName { waters, number })
 }
 
-// People share meals by name, and a saved game is only a name and its bites.
-test "a name always deals the same jaw" {
-  expect jaw_of(Meal(MealName { waters: :lagoon, number: 1 }).start)
-    == "D3R2 A3D3 L2E3 W1E1 R1Y1 E3D1"
-  expect jaw_of(Meal(MealName { waters: :lagoon, number: 2 }).start)
-    == "N3N1 R2M1 I1O2 O3N2 T1O1 W2I3"
+test "a name always deals the same jaw and snacks" {
+  pinned = each(pinned_meals)
+  start = Meal(read_slug(pinned.slug) else panic("not a meal's name")).start
+  expect jaw_of(start) == pinned.jaw
+  expect snacks_of(start) == pinned.snacks
+}
+
+fn digest(lines: [Text]) -> Text { codec.hex(sha256.sha256(lines.join("\n"))[..8]) }
+
+fn digest_of_meals(waters: Waters, first: Int) -> Text {
+  digest(List.filled_by(40, offset => {
+    start = Meal(MealName { waters, number: first + offset }).start
+    "{jaw_of(start)} {snacks_of(start)}"
+  }))
+}
+
+// A small change to the dealer can leave most meals alone, so these pin 40 from each of the waters.
+// The daily catches start on 2027-01-01.
+test digest_of_meals {
+  :lagoon, 1    => "b8439ece8e05e879"
+  :reef, 1      => "403aa3d9090f8fd0"
+  :wreck, 1     => "ab6747af5f3f6db4"
+  :abyss, 1     => "154eed4ea168d33b"
+  :daily, 20819 => "6f424fa00568f2b0"
+}
+
+// Swapping one word for another would change only the few meals that draw it. Dealing never uses
+// the other list, so new words belong there.
+test "the words that meals are dealt from don't change" {
+  expect digest(everyday_words) == "ba921ae27d300f20"
 }
 
 fn average_ease(waters: Waters) -> Int {
@@ -54,6 +80,7 @@ test "careless play does worse in each deeper water" {
 
 test "a daily catch is named for its day" {
   day = time.Date.parse("2027-03-01") else panic("not a date")
+  expect daily_catch(day).slug() == "daily-20878"
   expect daily_catch(day).title() == "Catch of 2027-03-01"
   expect MealName { waters: :reef, number: 12 }.title() == "Reef 12"
 }
