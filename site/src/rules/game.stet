@@ -39,7 +39,13 @@ pub fn Game.spelling(self, picks: [Int]) -> List<u8> {
   picks.map(column => @columns[column][0].letter)
 }
 
+pub spec fn has_no_gold(game: Game) -> Bool {
+  every column in game.columns { every tooth in column { not is_gold(tooth.letter) } }
+}
+
 pub fn Game.gold_left(self) -> Int {
+  claim (result == 0) == has_no_gold(self)
+
   @columns.sum(column => column.count(tooth => is_gold(tooth.letter)))
 }
 

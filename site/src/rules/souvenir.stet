@@ -1,5 +1,6 @@
 // The necklaces that a player has earned.
 import json { Json }
+import ./game { has_no_gold }
 import ./play { Play }
 import ./teeth { Letter }
 import ./waters { MealName, Waters }
@@ -16,7 +17,13 @@ pub Souvenir is Json
 
 pub fn souvenir_of(play: Play) -> Souvenir? {
   claim (result is none) == not play.game.snacks.is_empty()
-  claim if result is some(souvenir) { souvenir.necklace == play.game.necklace }
+  claim if result is some(souvenir) {
+    souvenir.name == play.meal.name
+      and souvenir.necklace == play.game.necklace
+      and souvenir.words == play.words_eaten()
+      and souvenir.has_all_gold == has_no_gold(play.game)
+      and souvenir.is_unaided == not play.is_hinted
+  }
 
   if not play.game.is_finished() { return none }
   Souvenir {
@@ -30,6 +37,8 @@ pub fn souvenir_of(play: Play) -> Souvenir? {
 
 // One for finishing, one for the gold, and one for needing no hint.
 pub fn Souvenir.pearls(self) -> Int {
+  claim result == [true, @has_all_gold, @is_unaided].count(is_earned => is_earned)
+
   1 + (if @has_all_gold { 1 } else { 0 }) + (if @is_unaided { 1 } else { 0 })
 }
 
@@ -46,9 +55,29 @@ pub fn Collection.keep(edit self, souvenir: Souvenir) {
     @souvenirs[at].name == before.name and @souvenirs[at].pearls() >= before.pearls()
   }
 
+  // A meal's first necklace goes at the end, and a later one is never added beside it.
+  claim if (old @souvenirs).any(kept => kept.name == souvenir.name) {
+    @souvenirs.size == old @souvenirs.size
+  } else {
+    @souvenirs == old @souvenirs + [souvenir]
+  }
+
+  // A meal's necklace gives way just to a better one from that meal. The rest don't change at all.
+  claim every at, before in old @souvenirs {
+    is_its_place = before.name == souvenir.name
+      and (every earlier in 0..at { old @souvenirs[earlier].name != souvenir.name })
+    @souvenirs[at] == if is_its_place and is_better(souvenir, before) { souvenir } else { before }
+  }
+
   at = @souvenirs.find_where(kept => kept.name == souvenir.name)
     else return @souvenirs.push(souvenir)
   if merit(souvenir) > merit(@souvenirs[at]) { @souvenirs[at] = souvenir }
+}
+
+// More pearls make a necklace better, and so do more teeth if the pearls are equal.
+pub spec fn is_better(one: Souvenir, other: Souvenir) -> Bool {
+  one.pearls() > other.pearls()
+    or (one.pearls() == other.pearls() and one.necklace.size > other.necklace.size)
 }
 
 fn merit(souvenir: Souvenir) -> (Int, Int) { (souvenir.pearls(), souvenir.necklace.size) }
@@ -57,6 +86,11 @@ pub fn Collection.has(self, name: MealName) -> Bool { @souvenirs.any(kept => kep
 
 // The first meal in these waters that hasn't been finished.
 pub fn Collection.next_in(self, waters: Waters) -> MealName {
+  claim result.waters == waters and not @souvenirs.any(kept => kept.name == result)
+  claim every number in 1..result.number {
+    @souvenirs.any(kept => kept.name.waters == waters and kept.name.number == number)
+  }
+
   var name = MealName { waters, number: 1 }
   while @has(name) { name.number += 1 }
   name

@@ -11,6 +11,7 @@ fn finish(words: Str, with_hint: Bool = false) -> Souvenir {
 }
 
 expect souvenir_of(first_lagoon()) is none
+expect finish("LAD LAD DRAW REED").words == ["LAD", "LAD", "DRAW", "REED"]
 expect finish("LAD LAD DRAW REED").pearls() == 3
 expect finish("LAD LAD DRAW REED", with_hint: true).pearls() == 2
 expect finish("LAD LAD DARE REED").pearls() == 2
@@ -23,6 +24,18 @@ test "a meal's necklace is only replaced by a better one" {
   collection.keep(best)
   collection.keep(plain)
   expect collection.souvenirs == [best]
+}
+
+test "of two necklaces with the same pearls, the longer is kept, or else the earlier" {
+  first = finish("LAD LAD DRAW REED")
+  as_long = Souvenir { ..first, necklace: first.necklace.reversed() }
+  longer = Souvenir { ..first, necklace: first.necklace + first.necklace }
+  var collection = Collection { souvenirs: [first] }
+  collection.keep(as_long)
+  collection.keep(Souvenir { ..longer, is_unaided: false })
+  expect collection.souvenirs == [first]
+  collection.keep(longer)
+  expect collection.souvenirs == [longer]
 }
 
 test "the next meal is the first that has no necklace" {

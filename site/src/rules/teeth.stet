@@ -13,7 +13,11 @@ pub data Tooth { letter: Letter, wear: Wear }
 pub type Column = List<Tooth>
 
 // The awkward letters are gold, which makes them worth wearing out.
-pub fn is_gold(letter: Letter) -> Bool { letter is 'F' | 'J' | 'K' | 'Q' | 'V' | 'W' | 'X' | 'Z' }
+pub fn is_gold(letter: Letter) -> Bool {
+  claim result == "FJKQVWXZ".bytes.has(letter)
+
+  letter is 'F' | 'J' | 'K' | 'Q' | 'V' | 'W' | 'X' | 'Z'
+}
 
 // The rule of wear: the front tooth loses one point, and if that was its last, the rest move up.
 pub spec fn is_worn_once(before: [Tooth], after: [Tooth]) -> Bool {
