@@ -18,6 +18,13 @@ pub fn attempt_of(play: Play) -> Attempt {
 }
 
 pub fn Attempts.record(edit self, attempt: Attempt) {
+  claim @all.last() == attempt
+  claim @all.filter(saved => saved.name == attempt.name) == [attempt]
+
+  // Every other meal keeps its progress.
+  claim @all.filter(saved => saved.name != attempt.name)
+    == (old @all).filter(saved => saved.name != attempt.name)
+
   @all.retain(other => other.name != attempt.name)
   @all.push(attempt)
 }
@@ -28,6 +35,9 @@ pub fn Attempts.latest(self) -> MealName {
 
 // Keeps the saved bites up to the first that the rules refuse.
 pub fn Attempts.resume(self, name: MealName) -> Play {
+  claim result.meal.name == name
+  claim result.is_hinted == (@all.first_where(saved => saved.name == name)?.is_hinted else false)
+
   var play = Play(Meal(name))
   attempt = @all.first_where(saved => saved.name == name) else return play
   if attempt.is_hinted { play.note_hint() }

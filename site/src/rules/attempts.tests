@@ -1,4 +1,5 @@
 import ./helpers { first_lagoon, say }
+import ./standing { all_bites }
 
 test "a meal is resumed as it was left, even after another has been played" {
   var play = first_lagoon(), attempts = Attempts {}
@@ -21,4 +22,35 @@ test "saved bites that the rules refuse are dropped" {
 
   expect attempts.resume(name).words_eaten() == ["LAD"]
   expect attempts.resume(name).picks.is_empty()
+}
+
+type Move = bite(choice: u8) | undo | hint | visit_another_meal
+type Moves = List<Move> where it.size <= 14
+
+test "in any waters, a meal comes back from JSON just as it was left" (
+  name: MealName,
+  moves: Moves,
+) {
+  var play = Play(Meal(name)), attempts = Attempts {}
+  for move in moves {
+    match move {
+      :bite(choice) => {
+        bites = all_bites(play.game)
+        if bites.is_empty() { continue }
+        play.spell(bites[choice % bites.size])
+        play.bite()
+      }
+      :undo => if not play.bites.is_empty() { play.rewind_to(play.bites.size - 1) }
+      :hint => play.note_hint()
+      :visit_another_meal => {
+        other = MealName { ..name, number: name.number % 999_999 + 1 }
+        attempts.record(Attempt { name: other, bites: [], is_hinted: not play.is_hinted })
+        continue
+      }
+    }
+
+    attempts.record(attempt_of(play))
+  }
+
+  expect json.decode<Attempts>(json.encode(attempts)).resume(name) == play
 }

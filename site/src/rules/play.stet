@@ -15,7 +15,20 @@ pub type Play {
   claim if follow(@meal.start, @bites) returns replayed { replayed == some(@game) }
   claim @picks.all(column => @game.has_tooth(column))
 
-pub fn Play.new(take meal: Meal) -> Play { Play { game: meal.start, meal, bites: [], picks: [] } }
+pub fn Play.new(take meal: Meal) -> Play {
+  claim result.meal == meal and result.game == meal.start
+  claim result.bites.is_empty() and result.picks.is_empty() and not result.is_hinted
+
+  Play { game: meal.start, meal, bites: [], picks: [] }
+}
+
+// Spelling a word wears no tooth, eats no snack and takes back no hint.
+pub spec fn differs_only_in_word(before: Play, after: Play) -> Bool {
+  after.meal == before.meal
+    and after.bites == before.bites
+    and after.game == before.game
+    and after.is_hinted == before.is_hinted
+}
 
 // Why a letter or a tooth wasn't added to the word.
 pub type Slip = meal_is_over | word_is_full | gap | not_in_front(u8) | already_used(u8)
@@ -27,7 +40,7 @@ pub fn Play.word(self) -> Text { @game.spelling(@picks).utf8_lossy() }
 // Adds a column's front tooth to the word, or takes it out if it's there. If the word is full,
 // the tooth replaces one that has the same letter. Fails with a Slip.
 pub fn Play.toggle(edit self, column: Int) {
-  claim @game == old @game
+  claim differs_only_in_word(old self, self)
 
   if @picks.has(column) {
     @picks.retain(other => other != column)
@@ -43,6 +56,8 @@ pub fn Play.toggle(edit self, column: Int) {
 
 // Adds the leftmost free tooth that has this letter. Fails with a Slip.
 pub fn Play.type_letter(edit self, letter: u8) {
+  claim differs_only_in_word(old self, self)
+
   if @game.is_finished() { fail Slip.meal_is_over }
   if @picks.size >= @letters_needed() { fail Slip.word_is_full }
   var is_in_front = false
@@ -55,14 +70,29 @@ pub fn Play.type_letter(edit self, letter: u8) {
   fail if is_in_front { Slip.already_used(letter) } else { Slip.not_in_front(letter) }
 }
 
-pub fn Play.erase_letter(edit self) { _ = @picks.pop() }
+pub fn Play.erase_letter(edit self) {
+  claim differs_only_in_word(old self, self)
 
-pub fn Play.clear_word(edit self) { @picks.clear() }
+  _ = @picks.pop()
+}
 
-pub fn Play.note_hint(edit self) { @is_hinted = true }
+pub fn Play.clear_word(edit self) {
+  claim differs_only_in_word(old self, self)
+
+  @picks.clear()
+}
+
+pub fn Play.note_hint(edit self) {
+  claim identical(self, Play { ..old self, is_hinted: true })
+
+  @is_hinted = true
+}
 
 // Replaces the word with these teeth. Fails with a Slip.
 pub fn Play.spell(edit self, picks: [Int]) {
+  claim differs_only_in_word(old self, self)
+  claim if is_bite(@game, picks) { succeeds and @picks == picks }
+
   @clear_word()
   for column in picks { @toggle(column) }
 }
@@ -71,6 +101,7 @@ pub fn Play.spell(edit self, picks: [Int]) {
 pub fn Play.bite(edit self) {
   claim succeeds == is_bite(old @game, old @picks)
   claim if succeeds { @bites == old @bites + [old @picks] } else { identical(self, old self) }
+  claim @meal == old @meal and @is_hinted == old @is_hinted
 
   @game.bite(@picks)
   @bites.push(replace(edit @picks, []))
@@ -80,6 +111,7 @@ pub fn Play.bite(edit self) {
 pub fn Play.rewind_to(edit self, kept: Int) {
   require 0 <= kept <= @bites.size
   claim @bites == old @bites[..kept]
+  claim @meal == old @meal and @is_hinted == old @is_hinted
 
   @game = @game_after(kept)
   @bites.truncate(kept)
