@@ -1,7 +1,7 @@
 // Help for a player who asks for it, or whose jaw is stuck.
-import ./game { Game, Picks }
+import ./game { Game, Picks, is_bite }
 import ./play { Play }
-import ./route { Goal, Route, find_route }
+import ./route { Goal, Route, find_route, reaches }
 
 pub type Advice =
   // The first bite of a route that finishes the meal.
@@ -12,9 +12,31 @@ pub type Advice =
 pub fn advise(play: Play) -> Advice {
   require not play.game.is_finished()
 
+  // A hint's word is accepted, and leads on to the end of the meal, with all the gold if it says
+  // so.
+  claim if result is :bite(picks, sheds_all_gold) {
+    is_bite(play.game, picks)
+      and (any route: Route {
+        route.first() == picks
+          and reaches(
+            play.game,
+            route,
+            if sheds_all_gold { :finish_with_all_gold } else { :finish },
+          )
+      })
+  }
+
+  // It gives up on the gold, or on the meal, only after a search with every built-in word.
+  claim if result is :bite(_, false) { is_given_up(play.game, :finish_with_all_gold) }
+  claim if result is :go_back(kept) {
+    is_given_up(play.game, :finish) and 0 <= kept < play.bites.size and kept == last_hope(play)
+  }
+
   // The dealt route is at hand, and searching from the start would take the longest.
   if play.meal.route.starts_with(play.bites) {
-    return :bite(play.meal.route[play.bites.size], true)
+    rest = play.meal.route[play.bites.size..]
+    if not reaches(play.game, rest, :finish_with_all_gold) { panic("the dealt route was lost") }
+    return :bite(rest[0], true)
   }
 
   finish = plainest_route(play.game, :finish) else return :go_back(last_hope(play))
@@ -29,13 +51,20 @@ fn plainest_route(game: Game, goal: Goal) -> Route? {
   find_route(game, goal, :everyday) else find_route(game, goal, :whole)
 }
 
+// The search finds no route. That it never misses one is only tested.
+pub spec fn is_given_up(game: Game, goal: Goal) -> Bool { find_route(game, goal, :whole) is none }
+
 // The most bites that can be kept, with the meal still possible to finish.
 pub fn last_hope(play: Play) -> Int {
+  claim 0 <= result < max(play.bites.size, 1)
+  claim result == 0 or any route: Route { reaches(play.game_after(result), route, :finish) }
+  claim every later in result + 1..play.bites.size { is_given_up(play.game_after(later), :finish) }
+
   for kept in reverse 1..play.bites.size {
     if plainest_route(play.game_after(kept), :finish) is not none { return kept }
   }
 
-  // Every meal can be finished from its start.
+  // Every meal can be finished from its start, as Meal claims.
   0
 }
 

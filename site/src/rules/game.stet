@@ -40,7 +40,9 @@ pub fn Game.spelling(self, picks: [Int]) -> List<u8> {
 }
 
 pub spec fn has_no_gold(game: Game) -> Bool {
-  every column in game.columns { every tooth in column { not is_gold(tooth.letter) } }
+  every column in game.columns {
+    every tooth in column { not is_gold(tooth.letter) }
+  }
 }
 
 pub fn Game.gold_left(self) -> Int {

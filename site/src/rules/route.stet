@@ -1,6 +1,6 @@
 // A route is a list of bites. This file says where one leads, and searches for a good one.
 import ./anagrams { Vocabulary }
-import ./game { Game, Picks }
+import ./game { Game, Picks, is_bite }
 import ./sketch { Sketch }
 
 pub type Route = List<Picks>
@@ -9,6 +9,11 @@ pub type Goal = finish | finish_with_all_gold
 
 // The game after these bites, or none if one of them is refused.
 pub fn follow(start: Game, route: [Picks]) -> Game? {
+  claim if result is some(end) {
+    end.snacks.size == start.snacks.size - route.size
+      and (route.is_empty() or is_bite(start, route[0]))
+  }
+
   last = route.last() else return copy start
   var game = try follow(start, route[..route.size - 1])
   game.bite(last) catch _ { return none }
