@@ -1,8 +1,10 @@
 import random
 import ./helpers { first_lagoon }
 import ./meal { Meal }
-import ./standing { all_bites }
+import ./model { Outlook, Solver, after_bite }
+import ./standing { all_bites, standing_of }
 import ./waters { MealName, Waters }
+import ./words { everyday_words }
 
 fn bite_with(edit play: Play, picks: [Int]) {
   play.spell(picks)
@@ -32,6 +34,75 @@ test "after any careless start, following the advice finishes the meal as it say
   }
 
   expect (play.game.gold_left() == 0) == promised_gold
+}
+
+// Compares all that the page would say about this point in a meal with what the solvers find.
+fn check_help(play: Play, edit solver: Solver, edit everyday_solver: Solver) {
+  outlook = solver.outlook(play.game)
+  expect (standing_of(play.game) == :stuck) == (outlook == :stuck)
+  expect (find_route(play.game, :finish, :whole) is not none) == outlook.can_finish()
+  expect (find_route(play.game, :finish_with_all_gold, :whole) is not none)
+    == (outlook == :finish_with_all_gold)
+
+  match advise(play) {
+    :bite(picks, sheds_all_gold) => {
+      promised: Outlook = if sheds_all_gold { :finish_with_all_gold } else { :finish }
+      next = after_bite(play.game, picks)
+      expect outlook == promised and solver.outlook(next) == promised
+
+      // A rare word is only suggested where everyday ones can't do as well.
+      if everyday_solver.outlook(play.game) == promised {
+        expect everyday_words.has(play.game.spelling(picks).utf8_lossy())
+        expect everyday_solver.outlook(next) == promised
+      }
+    }
+    :go_back(kept) => {
+      expect not outlook.can_finish() and kept == last_hope(play)
+      expect solver.outlook(play.game_after(kept)).can_finish()
+      expect not solver.outlook(play.game_after(kept + 1)).can_finish()
+    }
+  }
+}
+
+// Plays a meal again and again, and checks the help at every point. Each player takes care to keep
+// the meal possible for one more bite than the last did, so that the late snacks are reached too.
+// Returns the outlooks that came up, each with the length of the snack that was next.
+fn check_players(name: MealName, players: Int) -> Set<(Outlook, Int)> {
+  var solver = Solver(), everyday_solver = Solver(words: everyday_words)
+  var rng = random.new(name.number), seen = Set<(Outlook, Int)>()
+  fresh = Play(Meal(name))
+  for player in 0..players {
+    var play = copy fresh
+    while not play.game.is_finished() {
+      check_help(play, edit solver, edit everyday_solver)
+      seen.add((solver.outlook(play.game), play.letters_needed()))
+      var bites = solver.bites(play.game)
+      if play.bites.size < player % fresh.game.snacks.size {
+        bites.retain(picks => solver.outlook(after_bite(play.game, picks)).can_finish())
+      }
+
+      bite_with(edit play, rng.choice(bites) else break)
+    }
+  }
+
+  seen
+}
+
+test "in real meals, the search, the hints and the way back agree with trying every bite" {
+  set_time_limit(120s)
+  waters = each(Waters.all)
+  var seen = Set<(Outlook, Int)>()
+  for number in [1, 2, 3, 4, 24, 999_999] {
+    for sight in check_players(MealName { waters, number }, 20) { seen.add(sight) }
+  }
+
+  // The comparison means little unless each outcome turns up, and the longest snack goes both ways.
+  for outlook in Outlook.all {
+    expect waters.courses().any(length => seen.has((outlook, length)))
+  }
+
+  longest = waters.courses().max() else 0
+  expect seen.has((:stuck, longest)) and seen.has((:finish_with_all_gold, longest))
 }
 
 test "a hint goes on from a right start, and replaces a wrong one" {
