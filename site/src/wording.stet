@@ -1,4 +1,5 @@
 // What the page says.
+import ./rules/forecast { Forecast, forecast_of }
 import ./rules/game { Game, Refusal }
 import ./rules/play { Play, Slip }
 import ./rules/souvenir { Collection, Souvenir }
@@ -27,15 +28,10 @@ pub fn detail(game: Game, standing: Standing) -> Text {
 
 // What biting with the word that's spelled would do to the jaw, if it's a word.
 pub fn preview(play: Play) -> Text? {
-  game = play.game
-  if game.refusal(play.picks) is not none { return none }
-  dropping = play.picks.filter(column => game.front(column).wear == 1)
-  if dropping.is_empty() { return "{play.word()} drops no teeth." }
+  Forecast { fallen, rising, gaps } = try forecast_of(play.game, play.picks)
+  if fallen.is_empty() { return "{play.word()} drops no teeth." }
 
-  fallen = listed(dropping.map(column => game.front(column).letter))
-  rising = dropping.filter_map(column => game.columns[column].get(1)?.letter)
-  gaps = dropping.size - rising.size
-  var text = "{play.word()} drops {fallen}"
+  var text = "{play.word()} drops {listed(fallen)}"
   if not rising.is_empty() { text.add(", bringing up {listed(rising)}") }
   if gaps > 0 { text.add(", and leaves {gaps.with_noun("gap", "gaps")}") }
   "{text}."
