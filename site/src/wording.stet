@@ -12,6 +12,8 @@ pub const spares_must_wait = "Spares can't be used until the teeth above them dr
 const meal_is_over = "There's nothing left to eat."
 
 pub fn headline(game: Game, standing: Standing) -> Text {
+  claim (result == "Stuck jaw!") == (standing == :stuck and not game.snacks.is_empty())
+
   snack = game.snacks.first() else return "Not a crumb left!"
   if standing == :stuck { return "Stuck jaw!" }
   "Bite the {snack.name} with {snack.length} letters"

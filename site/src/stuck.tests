@@ -1,0 +1,103 @@
+// Tries the announcement on jaws that get stuck early and late, in all the waters.
+import json
+import random
+import test_tabs { BrowserTab, css, open_blank_tab }
+import ./browsing { labeled_jaw, status, tooth, type_keys }
+import ./rules/attempts { Attempt, Attempts }
+import ./rules/helpers { jaw_of }
+import ./rules/meal { Meal }
+import ./rules/model { Solver }
+import ./rules/play { Play }
+import ./rules/waters { MealName, Waters }
+
+with test_tabs
+
+// A careless game of these waters' first meal, which got stuck after this many bites.
+fn stuck_game(waters: Waters, bite_count: Int) -> Play {
+  var rng = random.new(1)
+  (fresh, solver) = (Play(Meal(MealName { waters, number: 1 })), Solver())
+  for _ in 0..300 {
+    var play = copy fresh
+    while rng.choice(solver.bites(play.game)) is some(picks) {
+      play.spell(picks) catch _ { panic("the solver's teeth were refused") }
+      play.bite() catch _ { panic("the solver's word was refused") }
+    }
+
+    if play.bites.size == bite_count and not play.game.is_finished() { return play }
+  }
+
+  panic("no game got stuck there")
+}
+
+// Opens the page as it was just before this game's last bite.
+fn open_before_last_bite(play: Play) -> BrowserTab {
+  tab = open_blank_tab()
+  tab.set_frame_rate(4)
+  bites = play.bites[..play.bites.size - 1]
+  attempt = Attempt { name: play.meal.name, bites, is_hinted: false }
+  tab.store(:local, "attempts", json.encode(Attempts { all: [attempt] }))
+  tab.visit("/")
+  tab
+}
+
+fn looks_stuck(tab: BrowserTab) -> List<Bool> {
+  [status(tab)[0] == "Stuck jaw!", tab.count(css(".controls.stuck")) == 1, tab.is_disabled("Hint")]
+}
+
+test "a stuck jaw is announced with its bite, and Go back stops at the last hope" {
+  (waters, bite_counts): (Waters, List<Int>) = each(
+    (:lagoon, [3]),
+    (:reef, [4, 5]),
+    (:wreck, [3, 4, 5, 6, 7]),
+    (:abyss, [3, 4, 5, 6, 7, 8, 9]),
+    (:daily, [3, 5, 6]),
+  )
+
+  play = stuck_game(waters, each(bite_counts))
+  tab = open_before_last_bite(play)
+  expect looks_stuck(tab) == [false, false, false]
+
+  last_bite = play.bites[play.bites.size - 1]
+  if play.bites.size % 2 == 0 {
+    type_keys(tab, last_bite.map(column => "{column + 1}").join(""))
+    tab.press("enter")
+  } else {
+    for column in last_bite { tab.click(tooth(column)) }
+    tab.click(css(".moves .primary"))
+  }
+
+  // The page's clock hasn't moved, so the bite's animation has only just begun.
+  snack = play.game.snacks[0].name
+  notice = ["Stuck jaw!", "The front teeth spell no {snack.size}-letter word for the {snack}."]
+  expect status(tab) == notice
+  expect looks_stuck(tab) == [true, true, true]
+  tab.reload()
+  expect status(tab) == notice
+
+  var solver = Solver(), kept = play.bites.size
+  while not solver.outlook(play.game_after(kept)).can_finish() { kept -= 1 }
+  tab.click("Go back {(play.bites.size - kept).with_noun("bite", "bites")}")
+  expect labeled_jaw(tab) == jaw_of(play.game_after(kept))
+  expect looks_stuck(tab) == [false, false, false]
+}
+
+test "the announcement replaces a hint or a refusal, and goes when another meal is opened" {
+  play = stuck_game(:abyss, 6)
+  tab = open_before_last_bite(play)
+  tab.click("Hint")
+  tab.press("escape")
+  type_keys(tab, play.bites[play.bites.size - 1].map(column => "{column + 1}").join(""))
+
+  // The word is full, so this letter is refused.
+  type_keys(tab, "e")
+  expect status(tab)[1] == "That's all the letters this snack takes."
+  tab.press("enter")
+  expect status(tab)[0] == "Stuck jaw!" and status(tab)[1].starts_with("The front teeth spell no")
+
+  tab.click("Meals")
+  tab.click("Reef 1")
+  expect looks_stuck(tab) == [false, false, false] and tab.is_disabled("Bite")
+  tab.click("Meals")
+  tab.click("Abyss 1")
+  expect looks_stuck(tab) == [true, true, true]
+}
