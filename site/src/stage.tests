@@ -115,3 +115,17 @@ test "only a spare that the word would bring up is lit" {
   glow = TestColor { r: 0x5f, g: 0xf5, b: 0xe0, a: 255 }
   expect color(tab, column_x(3), 642.8) == glow and color(tab, column_x(2), 642.8) != glow
 }
+
+test "a stuck jaw is written in the mouth, until the bite is undone" {
+  tab = open_game()
+  eat(tab, "war aye dale")
+  wait(2s)
+  expect gold_in_mouth(tab) >= 10
+  tab.click("Undo")
+  wait(1s)
+  expect gold_in_mouth(tab) == 0
+}
+
+fn gold_in_mouth(tab: BrowserTab) -> Int {
+  List.filled_by(40, at => 8.0 * F64(at - 20)).count(x => color(tab, x, 408.0) == gold)
+}
