@@ -4,9 +4,14 @@ import ./ending { Ending }
 import ./header { Header }
 import ./help { Help }
 import ./menu { Gallery, Menu }
+import ./rules/advice { advise }
+import ./rules/play { Play }
 import ./session
 import ./sheets
 import ./stage { Picture, Stage }
+
+// No handler can give a hint without first marking the meal as hinted.
+claim before advise(_) { Play.note_hint called }
 
 view Page() {
   <main class="game dark" on.keydown={press_key(event)}>

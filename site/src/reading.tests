@@ -31,7 +31,8 @@ pub type Alphabet = Map<Char, Shape>
 
 // The symbol that best matches any of these looks at one place.
 pub fn closest(alphabet: Alphabet, looks: [Shape]) -> Char {
-  distances = looks.flat_map(look => alphabet.map((symbol, known) => (distance(known, look), symbol)))
+  distances =
+    looks.flat_map(look => alphabet.map((symbol, known) => (distance(known, look), symbol)))
   (distances.min_by(((apart, _)) => apart) else panic("there's nothing to compare")).1
 }
 
@@ -78,7 +79,8 @@ fn digits() -> Alphabet {
 
 // The number on the snack that's lined up at x. Snacks bob, so this looks for the foot of its disc.
 pub fn Canvas.snack_number(self, x: F64) -> Char? {
-  foot = try List.filled_by(20, step => 88.0 - 0.5 * F64(step))
+  foot = try List
+    .filled_by(20, step => 88.0 - 0.5 * F64(step))
     .first_where(y => @color(x + 18.6, y) == "#ffffff")
 
   // Text is moved to the nearest pixel, so its middle may be a little higher or lower.
