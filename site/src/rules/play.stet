@@ -41,6 +41,11 @@ pub fn Play.word(self) -> Text { @game.spelling(@picks).utf8_lossy() }
 // the tooth replaces one that has the same letter. Fails with a Slip.
 pub fn Play.toggle(edit self, column: Int) {
   claim differs_only_in_word(old self, self)
+  claim if succeeds {
+    @picks.has(column) == not (old @picks).has(column)
+  } else {
+    @picks == old @picks
+  }
 
   if @picks.has(column) {
     @picks.retain(other => other != column)
@@ -57,6 +62,12 @@ pub fn Play.toggle(edit self, column: Int) {
 // Adds the leftmost free tooth that has this letter. Fails with a Slip.
 pub fn Play.type_letter(edit self, letter: u8) {
   claim differs_only_in_word(old self, self)
+  claim if fails { @picks == old @picks }
+  claim if succeeds {
+    @picks.last() is some(column)
+      and @picks == old @picks + [column]
+      and @game.columns[column][0].letter == letter
+  }
 
   if @game.is_finished() { fail Slip.meal_is_over }
   if @picks.size >= @letters_needed() { fail Slip.word_is_full }
@@ -72,12 +83,14 @@ pub fn Play.type_letter(edit self, letter: u8) {
 
 pub fn Play.erase_letter(edit self) {
   claim differs_only_in_word(old self, self)
+  claim @picks == old @picks[..max(@picks.size - 1, 0)]
 
   _ = @picks.pop()
 }
 
 pub fn Play.clear_word(edit self) {
   claim differs_only_in_word(old self, self)
+  claim @picks.is_empty()
 
   @picks.clear()
 }
