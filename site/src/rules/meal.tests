@@ -39,21 +39,23 @@ test "a name always deals the same jaw and snacks" {
 
 fn digest(lines: [Text]) -> Text { codec.hex(sha256.sha256(lines.join("\n"))[..8]) }
 
-fn digest_of_meals(waters: Waters, first: Int) -> Text {
-  digest(List.filled_by(40, offset => {
+fn digest_of_meals(waters: Waters, first: Int, count: Int) -> Text {
+  digest(List.filled_by(count, offset => {
     start = Meal(MealName { waters, number: first + offset }).start
     "{jaw_of(start)} {snacks_of(start)}"
   }))
 }
 
-// A small change to the dealer can leave most meals alone, so these pin 40 from each of the waters.
-// The daily catches start on 2027-01-01.
+// A small change to the dealer can leave most meals alone, so these pin the first 100 of each of
+// the waters, and every daily catch of 2027.
 test digest_of_meals {
-  :lagoon, 1    => "b8439ece8e05e879"
-  :reef, 1      => "403aa3d9090f8fd0"
-  :wreck, 1     => "ab6747af5f3f6db4"
-  :abyss, 1     => "154eed4ea168d33b"
-  :daily, 20819 => "6f424fa00568f2b0"
+  :lagoon, 1, 100    => "cc99c43a4173175b"
+  :reef, 1, 100      => "bbf4319c6aada909"
+  :wreck, 1, 100     => "5306b48053429ad8"
+  :abyss, 1, 100     => "fdbc8e861a167650"
+  :daily, 20819, 120 => "8e7fe30ea759e90b"
+  :daily, 20939, 120 => "9eff70f4b440fa1a"
+  :daily, 21059, 125 => "99691a33938f669a"
 }
 
 // Swapping one word for another would change only the few meals that draw it. Dealing never uses
