@@ -19,20 +19,30 @@ It's written in Stet, whose pages are experimental. It has only been tried in Ch
 - The necklace gains just the teeth that dropped, in the word's order. A bite never changes how many teeth there are in the jaw and on the necklace together.
 - A jaw counts as stuck just when there's a snack left and no bite would be accepted.
 - After any mix of bites, undoing and loading a saved meal, the jaw is what the remaining bites make of the one that was dealt.
-- Adding a necklace to the collection never removes another, or lowers a meal's pearls.
+- Spelling a word changes nothing but the word.
+- The teeth, spares and gaps that are worked out for a word's preview are those of its bite. Putting them into a sentence is only tested.
+- A hint's word would be accepted, and starts a route that finishes the meal, with all the gold if the hint says so. "Go back" picks the start of the meal, or a later point that has a route to the end.
+- A hint gives up on the gold or on the meal, and "Go back" passes over a point, only if a search with every built-in word finds no route. That the search misses none is only tested.
+- No hint is given without marking the attempt as hinted, and spelling, biting, undoing and loading keep the mark. "Play this again" starts a new attempt.
+- Recording one meal's progress leaves every other meal's as it was.
+- A souvenir has its meal's name and necklace. It has one pearl for finishing, one just if no gold tooth is left in any row, and one just if no hint was taken.
+- A meal's first necklace is added to the collection. A later one replaces it just if it has more pearls, or as many and more teeth. No other necklace changes at all.
+- The next meal in some waters is the first that has no necklace.
 
-Which words are built in is only tested. The proofs are about calls that return.
+The proofs are about calls that return, and stop at the rules' answers. Which words are built in, what the page does with those answers, and the browser's storage are only tested.
 
 ### Checked on every call
-- The rows are grown alongside a sequence of bites. Before a meal is served, those bites are replayed by the real rules, and have to finish it and shed all its gold. It's proved that no meal can skip this check. That the dealer always passes it is only tested, on 200 meals and on random numbers.
-- A route that's found for a hint is replayed in the same way.
+- The rows are grown alongside a sequence of bites. Before a meal is served, those bites are replayed by the real rules, and have to finish it and shed all its gold. It's proved that no meal can skip this check. That the dealer always passes it is only tested, on some 770 meals and on random numbers.
+- The route behind a hint or "Go back" is replayed in the same way, which is what the proof that it finishes rests on.
 
 ### Only tested
-- The page announces a stuck jaw with the bite that causes it, without waiting for the animation.
-- The search behind Hint and "Go back" misses no route. It's compared with trying every bite, on 200 small jaws.
+- The page announces a stuck jaw with the bite that causes it, without waiting for the animation, and again after a reload. That's tried on 18 jaws from all the waters, stuck after three to nine bites, and so is where "Go back" lands.
+- The search behind Hint and "Go back" misses no route, and a hint prefers everyday words. They're compared with a plain solver at every point of 600 games of 30 real meals, up to ten snacks and six letters. The search is also compared with trying every bite on 200 small jaws.
+- A name always deals the same meal. The first 100 meals of each of the four waters, every daily catch of 2027 and the list of everyday words are pinned. Six meals, at least one of each kind, are also checked in the browser, along with a game that was saved by the first version.
+- The preview's sentence says what the bite then does, in 400 games.
 - The dealt bites are everyday words, and each deeper water is harder for a careless player.
-- The canvas shows the rows as they are. Tests read back the dots of the first two rows, and spot-check letters, snacks and necklaces by their pixels. The numbers on the snacks were only looked at.
-- The controls, messages, counts, pearls, links and saving.
+- The canvas shows the rows as they are. Through a whole Abyss meal, tests read from its pixels the letter, dots and gold of every tooth in all five rows, the number on every snack in the line, and which spares are lit. The snacks' pictures, the necklace and the souvenir card are only spot-checked, and the frames in the middle of an animation aren't read.
+- The controls, messages, counts, links and saving.
 
 Nothing tests how the sounds sound.
 
@@ -47,10 +57,11 @@ Nothing tests how the sounds sound.
 
 | In site/src | What it has |
 |-|-|
-| rules/ | The rules and their claims, with no vars or views. Start at game.stet. draft.stet grows the rows |
-| rules/words/ | The word lists. A meal is dealt from its name, so changing them or the dealer can change every meal, and saved bites are then kept only as far as they still fit |
+| rules/ | The rules and their claims, with no vars or views. Start at game.stet. draft.stet grows the rows, and model.tests is the plain solver |
+| rules/words/ | The word lists. A meal is dealt from its name, so changing everyday.txt or the dealer can change every meal, and the pinned meals in the tests then fail. Add new words to other.txt, which dealing doesn't use. Saved bites are kept only as far as they still fit |
 | art/ | Everything that's drawn on a canvas |
 | session.stet, saved.stet, effects.stet | The meal being played, what's stored, and the running animations |
+| reading.tests | Reads letters and numbers from the canvas, for planning.tests. Its digits were only tried with DejaVu Sans |
 | The rest | The views, their wording and the sounds |
 
 It uses Stet's look, dialogs and icons. It leaves out widgets/shortcuts, since the keys here spell words and aren't a list of commands, and widgets/toasts, since a stuck jaw's notice has to stay until it's dealt with.
