@@ -23,7 +23,7 @@ It's written in Stet, whose pages are experimental. It has only been tried in Ch
 - The teeth, spares and gaps that are worked out for a word's preview are those of its bite. Putting them into a sentence is only tested.
 - A hint's word would be accepted, and starts a route that finishes the meal, with all the gold if the hint says so. "Go back" picks the start of the meal, or a later point that has a route to the end.
 - A hint gives up on the gold or on the meal, and "Go back" passes over a point, only if a search with every built-in word finds no route. That the search misses none is only tested.
-- No hint is given without marking the attempt as hinted, and spelling, biting, undoing and loading keep the mark. "Play this again" starts a new attempt.
+- No hint is given without marking the attempt as hinted, and spelling, biting, undoing, saving and loading keep the mark. "Play this again" starts a new attempt.
 - Recording one meal's progress leaves every other meal's as it was.
 - A souvenir has its meal's name and necklace. It has one pearl for finishing, one just if no gold tooth is left in any row, and one just if no hint was taken.
 - A meal's first necklace is added to the collection. A later one replaces it just if it has more pearls, or as many and more teeth. No other necklace changes at all.
@@ -32,7 +32,7 @@ It's written in Stet, whose pages are experimental. It has only been tried in Ch
 The proofs are about calls that return, and stop at the rules' answers. Which words are built in, what the page does with those answers, and the browser's storage are only tested.
 
 ### Checked on every call
-- The rows are grown alongside a sequence of bites. Before a meal is served, those bites are replayed by the real rules, and have to finish it and shed all its gold. It's proved that no meal can skip this check. That the dealer always passes it is only tested, on some 770 meals and on random numbers.
+- The rows are grown alongside a sequence of bites. Before a meal is served, those bites are replayed by the real rules, and have to finish it and shed all its gold. It's proved that no meal can skip this check. That the dealer always passes it is only tested, on about 800 meals and on random numbers.
 - The route behind a hint or "Go back" is replayed in the same way, which is what the proof that it finishes rests on.
 
 ### Only tested

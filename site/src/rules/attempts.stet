@@ -14,6 +14,9 @@ pub data Attempts { all: List<Attempt> = [] }
 pub Attempts is Json
 
 pub fn attempt_of(play: Play) -> Attempt {
+  claim result.name == play.meal.name and result.bites == play.bites
+  claim result.is_hinted == play.is_hinted
+
   Attempt { name: play.meal.name, bites: play.bites, is_hinted: play.is_hinted }
 }
 
