@@ -24,6 +24,12 @@ test "saved bites that the rules refuse are dropped" {
   expect attempts.resume(name).picks.is_empty()
 }
 
+test "a saved bite that names a tooth twice isn't turned into another word" {
+  name = first_lagoon().meal.name
+  attempts = Attempts { all: [Attempt { name, bites: [[5, 5, 2, 1, 0]], is_hinted: false }] }
+  expect attempts.resume(name).bites.is_empty()
+}
+
 type Move = bite(choice: u8) | undo | hint | visit_another_meal
 type Moves = List<Move> where it.size <= 14
 
