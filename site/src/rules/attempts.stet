@@ -1,6 +1,7 @@
 // How far each meal has got. Only the bites are saved, and they go through the rules again when
 // they're loaded, so nothing that's in storage can make an impossible jaw.
 import json { Json }
+import ./game { is_bite }
 import ./meal { Meal }
 import ./play { Play }
 import ./route { Route }
@@ -36,15 +37,24 @@ pub fn Attempts.latest(self) -> MealName {
   @all.last()?.name else MealName { waters: :lagoon, number: 1 }
 }
 
-// Keeps the saved bites up to the first that the rules refuse.
+// A play has the saved hint mark, and the saved bites up to the first that the rules refuse.
+spec fn is_resumed(attempts: Attempts, play: Play) -> Bool {
+  saved = attempts.all.first_where(other => other.name == play.meal.name)
+    else return play.bites.is_empty() and not play.is_hinted
+  play.is_hinted == saved.is_hinted
+    and saved.bites.starts_with(play.bites)
+    and (play.bites == saved.bites or not is_bite(play.game, saved.bites[play.bites.size]))
+}
+
 pub fn Attempts.resume(self, name: MealName) -> Play {
-  claim result.meal.name == name
-  claim result.is_hinted == (@all.first_where(saved => saved.name == name)?.is_hinted else false)
+  claim result.meal.name == name and is_resumed(self, result)
 
   var play = Play(Meal(name))
   attempt = @all.first_where(saved => saved.name == name) else return play
   if attempt.is_hinted { play.note_hint() }
-  for picks in attempt.bites {
+  for at, picks in attempt.bites {
+    invariant play.bites == attempt.bites[..at]
+
     play.spell(picks) catch _ { break }
     play.bite() catch _ { break }
   }
