@@ -55,10 +55,10 @@ pub fn Attempts.resume(self, name: MealName) -> Play {
   for at, picks in attempt.bites {
     invariant play.bites == attempt.bites[..at]
 
-    play.spell(picks) catch _ { break }
-    play.bite() catch _ { break }
+    if play.game.refusal(picks) is not none { break }
+    play.spell(picks) catch _ { panic("a bite can always be spelled") }
+    play.bite() catch _ { panic("the rules have just accepted this bite") }
   }
 
-  play.clear_word()
   play
 }
