@@ -41,7 +41,7 @@ pub view Gallery() {
       <SheetHeading title={souvenir.name.title()}/>
       <Keepsake souvenir={souvenir}>
         <button class="primary" autofocus on.click={@chosen = none}>"All necklaces"</button>
-        <button on.click={session.replay(souvenir.name)}>"Play this again"</button>
+        <ReplayButton name={souvenir.name}/>
       </Keepsake>
     } else {
       <SheetHeading title="Your necklaces"/>
@@ -55,4 +55,16 @@ pub view Gallery() {
       </div>
     }
   </Dialog>
+}
+
+view ReplayButton(name: MealName) {
+  live play = saved.attempts.play_again(name)
+
+  <button on.click={session.replay(name)}>
+    if @play.bites.is_empty() and not @play.is_hinted {
+      "Play this again"
+    } else {
+      "Go on with this meal"
+    }
+  </button>
 }

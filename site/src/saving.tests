@@ -26,6 +26,6 @@ test "a meal's necklace leads back to a second attempt that's under way" {
   tab.click("Reef 1")
   tab.click("Necklaces")
   tab.click("Lagoon 1, 2 pearls: L D A R")
-  tab.click(css(".keepsake .primary + button"))
+  tab.click("Go on with this meal")
   expect progress(tab) == ("LAD WAR", true)
 }

@@ -95,7 +95,7 @@ pub fn rewind_to(bite_count: Int) {
 // Goes on with a meal from where it was left.
 pub fn open(name: MealName) { serve(saved.attempts.resume(name)) }
 
-pub fn replay(name: MealName) { serve(Play(Meal(name))) }
+pub fn replay(name: MealName) { serve(saved.attempts.play_again(name)) }
 
 fn serve(take play: Play) {
   router.replace("?meal={play.meal.name.slug()}")

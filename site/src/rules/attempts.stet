@@ -62,3 +62,16 @@ pub fn Attempts.resume(self, name: MealName) -> Play {
 
   play
 }
+
+// Only a finished attempt gives way to a new one.
+pub fn Attempts.play_again(self, name: MealName) -> Play {
+  claim result.meal.name == name
+  claim if @resume(name).game.is_finished() {
+    result.bites.is_empty() and not result.is_hinted
+  } else {
+    is_resumed(self, result)
+  }
+
+  play = @resume(name)
+  if play.game.is_finished() { Play(play.meal) } else { play }
+}

@@ -30,6 +30,19 @@ test "a saved bite that names a tooth twice isn't turned into another word" {
   expect attempts.resume(name).bites.is_empty()
 }
 
+test "playing again starts afresh only once the attempt is finished" {
+  var play = first_lagoon(), attempts = Attempts {}
+  play.note_hint()
+  for word in ["LAD", "LAD", "DARE", "REED"] {
+    attempts.record(attempt_of(play))
+    expect attempts.play_again(play.meal.name) == play
+    say(edit play, word)
+  }
+
+  attempts.record(attempt_of(play))
+  expect attempts.play_again(play.meal.name) == first_lagoon()
+}
+
 type Move = bite(choice: u8) | undo | hint | visit_another_meal
 type Moves = List<Move> where it.size <= 14
 
