@@ -29,3 +29,13 @@ test "a meal's necklace leads back to a second attempt that's under way" {
   tab.click("Go on with this meal")
   expect progress(tab) == ("LAD WAR", true)
 }
+
+test "a tab that was left open doesn't wipe the bites and the hint of another" {
+  set_time_limit(120s)
+  (left_open, played) = (open_game(), open_game())
+  take_hint(played)
+  eat(played, "lad lad")
+  take_hint(left_open)
+  played.reload()
+  expect progress(played) == ("LAD LAD", true)
+}
