@@ -1,4 +1,5 @@
 // Looks for ways to lose bites, the mark of a hint, or a necklace.
+import random
 import test_tabs { BrowserTab, css }
 import ./browsing { eat, open_game }
 
@@ -38,4 +39,54 @@ test "a tab that was left open doesn't wipe the bites and the hint of another" {
   take_hint(left_open)
   played.reload()
   expect progress(played) == ("LAD LAD", true)
+}
+
+const plain_route: List<Text> = ["LAD", "LAD", "DARE", "REED"]
+
+type Step = bite | undo | hint | reload | leave_and_return | play_again
+
+test "whichever tab takes each step, both show the meal as one tab would" {
+  set_time_limit(180s)
+  var rng = random.new(each(1..=2)), eaten = 0, is_hinted = false, taken = Set<Step>()
+  tabs = [open_game("/?meal=lagoon-1"), open_game("/?meal=lagoon-1")]
+  while taken.size < Step.all.size {
+    tab = tabs[rng.below(2)]
+    step: Step = if rng.chance(0.4) { :bite } else { Step.all[rng.below(Step.all.size)] }
+    is_finished = eaten == plain_route.size
+    match step {
+      :bite if not is_finished => {
+        eat(tab, plain_route[eaten])
+        eaten += 1
+        if eaten == plain_route.size {
+          tab.click("See your necklace")
+          tab.click("Close")
+        }
+      }
+      :undo if eaten > 0 => {
+        tab.click("Undo")
+        eaten -= 1
+      }
+      :hint if not is_finished => {
+        take_hint(tab)
+        is_hinted = true
+      }
+      :reload => tab.reload()
+      :leave_and_return => {
+        tab.visit("/?meal=reef-1")
+        take_hint(tab)
+        tab.back()
+      }
+      :play_again if is_finished => {
+        tab.click("See your necklace")
+        tab.click("Play this again")
+        (eaten, is_hinted) = (0, false)
+      }
+      else => continue
+    }
+
+    taken.add(step)
+    for shown in tabs {
+      expect progress(shown) == (plain_route[..eaten].join(" "), is_hinted)
+    }
+  }
 }
