@@ -1,7 +1,7 @@
 // Looks for ways to lose bites, the mark of a hint, or a necklace.
 import random
 import test_tabs { BrowserTab, css }
-import ./browsing { eat, open_game }
+import ./browsing { eat, open_game, type_keys }
 
 with test_tabs
 
@@ -89,4 +89,26 @@ test "whichever tab takes each step, both show the meal as one tab would" {
       expect progress(shown) == (plain_route[..eaten].join(" "), is_hinted)
     }
   }
+}
+
+test "a move in another meal leaves a tab's word and its dialog alone" {
+  set_time_limit(120s)
+  (spelling, other) = (open_game(), open_game("/?meal=lagoon-2"))
+  eat(spelling, "lad")
+  type_keys(spelling, "wa")
+  spelling.click("How to play")
+  eat(other, "now")
+  spelling.click("Close")
+  expect progress(spelling) == ("LAD", false) and spelling.is_visible("Bite WA")
+}
+
+test "bites that couldn't be saved outlast another tab's save" {
+  set_time_limit(120s)
+  (tab, other) = (open_game(), open_game("/?meal=lagoon-2"))
+  eat(tab, "lad")
+  tab.set_storage_full(true)
+  eat(tab, "war")
+  tab.set_storage_full(false)
+  eat(other, "now")
+  expect progress(tab) == ("LAD WAR", false)
 }

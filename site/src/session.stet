@@ -3,6 +3,7 @@ import router
 import ./effects
 import ./rules/advice { advise, last_hope, letters_to_reveal }
 import ./rules/meal { Meal }
+import ./rules/attempts { attempt_of }
 import ./rules/play { Play }
 import ./rules/souvenir { souvenir_of }
 import ./rules/standing { standing_of }
@@ -90,6 +91,7 @@ pub fn undo() {
 pub fn rewind_to(bite_count: Int) {
   @play.rewind_to(bite_count)
   start_afresh()
+  saved.keep_progress(@play)
 }
 
 // Goes on with a meal from where it was left.
@@ -101,6 +103,18 @@ fn serve(take play: Play) {
   router.replace("?meal={play.meal.name.slug()}")
   @play = play
   start_afresh()
+  saved.keep_progress(@play)
+}
+
+// Another tab may play this meal too. A jaw that fell behind would be saved over its bites.
+task follow_other_tabs {
+  restart on saved.attempts
+
+  name = @play.meal.name
+  if saved.attempts.at(name) is some(attempt) and attempt != attempt_of(@play) {
+    @play = saved.attempts.resume(name)
+    start_afresh()
+  }
 }
 
 // Forgets all that was about the jaw that's just been replaced.
@@ -109,7 +123,6 @@ fn start_afresh() {
   @knows_it_is_hopeless = false
   effects.settle()
   sheets.close()
-  saved.keep_progress(@play)
 }
 
 pub fn hint() {

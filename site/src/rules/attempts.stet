@@ -33,6 +33,8 @@ pub fn Attempts.record(edit self, attempt: Attempt) {
   @all.push(attempt)
 }
 
+pub fn Attempts.at(self, name: MealName) -> Attempt? { @all.first_where(saved => saved.name == name) }
+
 pub fn Attempts.latest(self) -> MealName {
   @all.last()?.name else MealName { waters: :lagoon, number: 1 }
 }
@@ -50,7 +52,7 @@ pub fn Attempts.resume(self, name: MealName) -> Play {
   claim result.meal.name == name and is_resumed(self, result)
 
   var play = Play(Meal(name))
-  attempt = @all.first_where(saved => saved.name == name) else return play
+  attempt = @at(name) else return play
   if attempt.is_hinted { play.note_hint() }
   for at, picks in attempt.bites {
     invariant play.bites == attempt.bites[..at]
