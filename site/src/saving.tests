@@ -112,3 +112,24 @@ test "bites that couldn't be saved outlast another tab's save" {
   eat(other, "now")
   expect progress(tab) == ("LAD WAR", false)
 }
+
+fn necklaces_after_reload(tab: BrowserTab) -> List<Text> {
+  tab.reload()
+  tab.click("Necklaces")
+  List.filled_by(
+    tab.count(css(".gallery button")),
+    at => tab.name_of(css(".gallery button:nth-child({at + 1})")),
+  )
+}
+
+test "a necklace that couldn't be saved at first is saved with the next meal" {
+  set_time_limit(120s)
+  tab = open_game()
+  eat(tab, "lad lad draw")
+  tab.set_storage_full(true)
+  eat(tab, "reed")
+  tab.set_storage_full(false)
+  tab.click("See your necklace")
+  tab.click("Play Lagoon 2")
+  expect necklaces_after_reload(tab) == ["Lagoon 1, 3 pearls: L D R A W E"]
+}
