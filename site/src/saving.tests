@@ -1,6 +1,6 @@
 // Looks for ways to lose bites, the mark of a hint, or a necklace.
 import random
-import test_tabs { BrowserTab, css }
+import test_tabs { BrowserTab, css, open_blank_tab }
 import ./browsing { eat, open_game, type_keys }
 
 with test_tabs
@@ -129,6 +129,49 @@ test "a necklace that couldn't be saved at first is saved with the next meal" {
   tab.set_storage_full(true)
   eat(tab, "reed")
   tab.set_storage_full(false)
+  tab.click("See your necklace")
+  tab.click("Play Lagoon 2")
+  expect necklaces_after_reload(tab) == ["Lagoon 1, 3 pearls: L D R A W E"]
+}
+
+test "whatever is saved after storage was full, the best necklace is saved too" {
+  set_time_limit(120s)
+  tab = open_game()
+  eat(tab, "lad lad")
+  if each(false, true) {
+    // The meal has a plainer necklace already.
+    eat(tab, "dare reed")
+    for _ in 0..2 { tab.click("Undo") }
+  }
+
+  tab.set_storage_full(true)
+  eat(tab, "draw reed")
+  tab.set_storage_full(false)
+  for button in each<List<Text>>(
+    ["Undo"],
+    ["Meals", "Reef 1"],
+    ["See your necklace", "Play this again"],
+  ) {
+    tab.click(button)
+  }
+
+  expect necklaces_after_reload(tab) == ["Lagoon 1, 3 pearls: L D R A W E"]
+}
+
+test "however a finished meal is opened, its necklace is in the collection" {
+  set_time_limit(120s)
+  tab = open_blank_tab()
+  tab.set_frame_rate(4)
+  bites = `[[2,1,0],[2,1,0],[0,4,1,3],[0,2,3,1]]`
+  attempt = `{"name":{"waters":"lagoon","number":1},"bites":` + bites + `,"is_hinted":false}`
+  tab.store(:local, "attempts", `{"all":[` + attempt + "]}")
+  address = each("/", "/?meal=lagoon-1", "/?meal=reef-1")
+  tab.visit(address)
+  if address == "/?meal=reef-1" {
+    tab.click("Meals")
+    tab.click("Lagoon 1")
+  }
+
   tab.click("See your necklace")
   tab.click("Play Lagoon 2")
   expect necklaces_after_reload(tab) == ["Lagoon 1, 3 pearls: L D R A W E"]
