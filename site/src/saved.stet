@@ -2,7 +2,7 @@
 import storage
 import ./rules/attempts { Attempts, attempt_of }
 import ./rules/play { Play }
-import ./rules/souvenir { Collection, Souvenir }
+import ./rules/souvenir { Collection, souvenir_of }
 
 live necklaces = storage.slot("necklaces", Collection {})
 live progress = storage.slot("attempts", Attempts {})
@@ -12,9 +12,15 @@ pub live collection = @necklaces.value
 pub live attempts = @progress.value
 pub live is_muted = @muted.value
 
-pub fn keep_souvenir(souvenir: Souvenir) { @necklaces.change(it => it.keep(souvenir)) }
+// Keeps this play's necklace if it's finished, and any that the browser refused to save before.
+pub fn keep_necklaces(play: Play) {
+  earned = souvenir_of(play)
+  if earned is none and not @necklaces.has_failed { return }
+  @necklaces.change(it => if earned is some(souvenir) { it.keep(souvenir) })
+}
 
 pub fn keep_progress(play: Play) {
+  keep_necklaces(play)
   attempt = attempt_of(play)
   @progress.change(it => it.record(attempt))
 }

@@ -16,6 +16,9 @@ import ./wording
 pub var play =
   saved.attempts.resume(read_slug(router.query("meal") else "") else saved.attempts.latest())
 
+// The page may open on a finished meal whose necklace was never saved.
+task recover_necklace { saved.keep_necklaces(@play) }
+
 // What the page said about the player's last move, if that needed a reply.
 pub var remark: Text? = none
 
@@ -71,8 +74,7 @@ pub fn bite() {
   if @standing == :stuck { sound.stuck() }
   @knows_it_is_hopeless = false
   saved.keep_progress(@play)
-  if souvenir_of(@play) is some(souvenir) {
-    saved.keep_souvenir(souvenir)
+  if @standing == :finished {
     sound.fanfare()
     sheets.show_soon(:ending)
   }
