@@ -173,6 +173,12 @@ test "the page fits a phone, a phone on its side and a tablet" {
   expect tab.bounding_box(tooth(0)).width >= 32.0
 }
 
+test "the teeth are big enough to tap on a small phone that's on its side" {
+  tab = open_game("/?meal=abyss-1")
+  tab.resize(667, 375)
+  expect tab.bounding_box(tooth(0)).width >= 32.0
+}
+
 test "a double click on Bite doesn't also take back the bite that got stuck" {
   tab = open_game()
   eat(tab, "war aye")

@@ -2,10 +2,8 @@
 import router
 import ./effects
 import ./rules/advice { advise, last_hope, letters_to_reveal }
-import ./rules/meal { Meal }
 import ./rules/attempts { attempt_of }
 import ./rules/play { Play }
-import ./rules/souvenir { souvenir_of }
 import ./rules/standing { standing_of }
 import ./rules/waters { MealName, read_slug }
 import ./saved
