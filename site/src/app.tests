@@ -179,6 +179,23 @@ test "the teeth are big enough to tap on a small phone that's on its side" {
   expect tab.bounding_box(tooth(0)).width >= 32.0
 }
 
+test "in a window of any shape, the teeth can be tapped and no panel covers them" {
+  set_time_limit(180s)
+
+  // Abyss 24 has the most rows and columns that a jaw can.
+  tab = open_game("/?meal=abyss-24")
+  for width in [320, 400, 480, 543, 544, 600, 700, 783, 784, 900, 1300] {
+    for height in [280, 360, 450, 560, 700] {
+      tab.resize(width, height)
+      stage = tab.bounding_box(css("#stage"))
+      expect tab.bounding_box(tooth(0)).width >= 32.0
+      expect not tab.bounding_boxes(css(".panel")).any(panel => panel.overlaps(stage))
+      expect not tab.overflows_horizontally(css("html"))
+        and not tab.overflows_horizontally(css(".panel"))
+    }
+  }
+}
+
 test "a double click on Bite doesn't also take back the bite that got stuck" {
   tab = open_game()
   eat(tab, "war aye")
