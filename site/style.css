@@ -12,14 +12,14 @@
   background: #0b3a5a;
 }
 
-/* A phone stacks the header, the stage and the controls. */
+/* A phone stacks the header, the stage and the controls. A short window scrolls, so that the teeth
+   stay big enough to tap. */
 .game {
   position: relative;
   isolation: isolate;
   display: grid;
-  grid-template: "header" auto "stage" minmax(0, 1fr) "controls" auto / minmax(0, 1fr);
-  height: 100dvh;
-  min-height: 22rem;
+  grid-template: "header" auto "stage" minmax(21.5rem, 1fr) "controls" auto / minmax(0, 1fr);
+  min-height: 100dvh;
   overflow: hidden;
   color: #f2fbff;
   background: none;
@@ -178,13 +178,28 @@ dialog button:not(.primary, .ghost, .plain) { color: inherit; background: #fffff
   .keepsake { grid-template-columns: 1fr 14rem }
 }
 
+/* A small phone on its side only has room for both panels on one side of the shark. */
+@media (min-aspect-ratio: 5 / 4) and (34rem <= width < 49rem) {
+  .game {
+    grid-template: "stage header" auto "stage controls" minmax(0, 1fr) / minmax(0, 1fr) 18rem;
+    height: 100dvh;
+    min-height: 22rem;
+  }
+
+  .panel > .pearls { display: grid; justify-content: stretch; gap: 0; font-size: 0.8rem }
+  .controls { align-content: start }
+  .controls p { min-height: 3lh }
+}
+
 /* A wide window has a panel on each side of the shark. */
-@media (min-aspect-ratio: 5 / 4) {
+@media (min-aspect-ratio: 5 / 4) and (width >= 49rem) {
   .game {
     --side: clamp(14rem, 22vw, 19rem);
     grid-template: "header stage controls" minmax(0, 1fr) / var(--side) minmax(0, 130vh) var(--side);
     justify-content: center;
     column-gap: 1rem;
+    height: 100dvh;
+    min-height: 22rem;
     padding-inline: 1rem;
   }
 
