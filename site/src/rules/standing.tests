@@ -21,3 +21,8 @@ test "a word counts once, however many ways there are to spell it" {
   expect fitting_words(game).size == 1
   expect fitting_words(game_of("T1 A1 C1", [:cod])).size == 2
 }
+
+test "a jaw whose only word is an ordinary one isn't stuck" {
+  expect standing_of(game_of("L1 O1 S1 S1 E1 S1", [:puffer])) == :playing
+  expect standing_of(game_of("N1 A1 K1 E1 D1", [:squid])) == :playing
+}

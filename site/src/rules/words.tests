@@ -1,6 +1,10 @@
 expect ["COD", "BITE", "SHARK", "TEETH", "MINNOW", "BITES", "WORE", "CHEWED"].all(w => is_word(w))
 expect not ["", "A", "SHRK", "shark", "SHARKY", "NECKLACE"].any(w => is_word(w))
 
+expect ["MALE", "MALES", "BEINGS", "THREES", "RASHES", "WOWED", "GAY", "AGEING"].all(
+  w => is_word(w)
+)
+
 test "every word is listed once, and is three to six capital letters" {
   expect all_words.size == everyday_words.size + other_words.size
   for word in all_words {
