@@ -16,3 +16,15 @@ test "there are plenty of everyday words of each length" {
   length = each(3..=6)
   expect everyday_words.count(word => word.size == length) >= 300
 }
+
+test "an everyday word that takes -ES has that form too" {
+  takes_none = ["EACH", "LESS", "LUSH", "MUCH", "SUCH"]
+  missing = everyday_words.filter(word => {
+    ["SS", "SH", "CH", "X"].any(ending => word.ends_with(ending))
+      and word.size <= 4
+      and not takes_none.has(word)
+      and not is_word("{word}ES")
+  })
+
+  expect missing.is_empty()
+}
