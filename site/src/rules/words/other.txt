@@ -1,24 +1,28 @@
 aah abs ado ads aft aha ahs ail alb ale alp alt amp app apt arc ash asp auk ave awl aye baa bah bib
 bio boa bob bod bog boo bop bot bra bro brr bum bye cad cam caw cob col con coo cop cos cox coy cud
 cur cwm dal dee def din dis doc doh don dos dub dud duh dun duo ebb eek eft ego eke ell emu eon ere
-erg err eta ewe fab fad fen fey fez fib fie fir fob fop gab gad gag gal gee gel gig gin git gnu gob
+erg err eta ewe fab fad fen fey fez fib fie fir fob
+fop gab gad gag gal gay gee gel gig gin git gnu gob
 goo gun hag hah haw heh hew hex hey hic hie hmm hob hod hoe hub huh ick ifs ilk imp ins ion ire irk
 jag jay jib jig jut keg ken kin kip koi lam lax lea lee lei lob loo lop lox lug lye mac mar maw max
-med meh mew mid mil min mod moo mow nah nay nee neo nib nil nit nix nob nth nub nun nus oaf obi ode
+med meh mew mid mil min mod moo mow nah nan nay nee
+neo nib nil nit nix nob nth nub nun nus oaf obi ode
 oft ohm oho ohs ole oof ooh ops ova pap par pas pec pee pep per pew phi pic pip pix ply poi pol pom
 poo pow pox pro psi pug pun pus qua rad rah raj rec ref rem rep ret rev rho roc roe rue rum rut sac
 sax sec sex shh sic sim sis ska sod sol sop sot sox soy sty sub sup tad tam tao tat tau tee thy tic
 til tin tis tit tog tom tor tot tsk tun tut tux ugh uke ump ups vac veg vex via vie vim vis wad wan
 wee wit wiz woe wok woo wow wry yaw yay yea yen yep yew yin yip yon yuk yum yup zag zed zen zig zit
 
-abbe abed abet ably abut aced aces achy acme acne acre acts adds ados adze aeon afar agar aged ages
+aahs abbe abed abet ably abut aced aces achy acme
+acne acre acts adds ados adze aeon afar agar aged ages
 agog ague ahem ahoy aide aids ails aims airs airy ajar akin alas albs alee ales alga alit ally alms
 aloe alps alto alum amen amid ammo amok amps anew ankh ante anti ants aped apes apex apps apse arcs
 aria arid arks arms arts arty arum ashy asks asps atop auks aura auto aver avid avow awed awes awls
 awry axed axes axis axon ayes baas babe bade bags bale balk balm bane bang bani bans barb bard bars
 bash bask bass bast bate bats baud bawl bays beau beck beds beep bees beet begs berg berm beta bets
 bevy bias bibs bide bids bier bile bilk bine bins bios bits blab blah blat bled blip blob bloc blog
-blot boas bobs bode bods bogs bole boll bolo bomb bony boon boor boos bops boss bots bout bows boxy
+blot boas bobs bode bods bogs bole boll bolo bomb
+bonk bony boon boor boos bops boss bots bout bows boxy
 boys bozo brad bran bras brat bray bred brie brig brim bros brow buck buds buff bugs bulk bums bung
 bunk buns bunt buoy burg burl burp burr bust butt buys byes byre byte cabs cads cagy calk cams cans
 cant capo caps carb carp cars cask cats caws cede celt cent cert chad chai chap char chic chit chow
@@ -28,16 +32,20 @@ cowl cows coxa crag crud crux cubs cuds cued cues cuff cull cult cups curb curd 
 cuts cyan cyst czar dabs dace dads daft dais dale dals dame damn dams dang dank darn data daub days
 daze dead dean deco deem deft defy deli dell demo dens dent dews dewy dhow died dies digs dill dims
 ding dins dint dips dire dirk dirt diss diva docs dodo doer doff doge dogs dojo dole dolt dons doom
-dope dopy dork dorm dory dote doth dots dour dozy drab dram drat dray dreg drey drub drug dual dubs
+dope dopy dork dorm dory dosa dote doth dots dour
+dozy drab dram drat dray dreg drey drub drug dual dubs
 duct dude duds duel duff duly dumb dung dunk duns duos dupe dyad dyed dyer dyes dyne earl ears eats
 eave ebbs ecru eddy edgy eels efts eggs egos eked ekes elan elks ells elms emir emit emus ends eons
-epee epic eras ergo ergs errs erst espy etas etch euro eves ewer ewes expo eyed eyes fads fain fake
+epee epic eras ergo ergs errs erst espy etas etch
+euro eves ewer ewes exes expo eyed eyes fads fain fake
 fans fare fats faun faux faze fees fend fens fess feta fete feud fiat fibs fief fife figs fink fins
 firs fist fits flab flak flan flaw flax flay flex flit floe flog flub flue flus flux fobs foci foes
 fogs fogy fops fora ford fore foul foxy fret fume fund funk furl furs fuzz gabs gads gaff gaga gags
-gait gala gall gals gamy gang gaol gape gaps garb gash gawk gawp geek geez geld gels gems gene gent
+gait gala gall gals gamy gang gaol gape gaps garb
+gash gawk gawp gays geek geez geld gels gems gene gent
 gets gibe gigs gild gill gilt gins gird gist glam glen glib glob glom glum glut gnat gnus goad gobs
-gods goer goes gong goof goon goop goos gore gory gosh goth gout grad gram grey grit grog grok grub
+gods goer goes gong goof goon goop goos gore gory
+gosh goth gout grad gram gran grey grit grog grok grub
 guck gums gunk guns guru gush guts guys gyms gyre gyro hack hags hake hale halo hams hank hark hart
 hash hasp hath hats haws hays haze heck heed heft heir hell helm hemp hems hens hers hewn hews hick
 hied hies hilt hind hips hits hoax hobo hobs hock hods hoed hoes hogs holt hone hoof hops hove hubs
@@ -50,24 +58,29 @@ lags laic laid lain lair lama lams lank laps lard lark lase lash lass lath laud 
 leal leas leek leer lees legs leis lest lets levy lewd liar lice lids lied lief lien lies lieu lilt
 limn limo ling lino lint lips lira lisp lite loam lobe lobs loch loci loco lode loge logo logs loin
 loll loon loos loot lope lops lore loth lots lout lows luau lube luff luge lugs lull lump lust lute
-luxe lyes lynx lyre mace macs mage magi maim mall malt mama mana mans maps mars mart mash mass mate
+luxe lyes lynx lyre mace macs mage magi maim male
+mall malt mama mana mans maps mars mart mash mass mate
 mats maul maws maxi mayo mays mead meds meek mega meld meme memo meow mere mesa mesh meta mete mewl
 mews mica mien miff mike mils mime mini mink minx mire miry miso mite mitt moat mobs mock mode mods
 mojo mold moll molt moms mono moor moos moot mope mops morn mote mown mows muck muds muff mugs mull
-mums murk muse mush musk muss mute mutt naan nabs nada nags nana nape naps narc nary nave nays neap
+mums murk muse mush musk muss mute mutt naan nabs
+nada nags nana nans nape naps narc nary nave nays neap
 neon nerd nets nibs nick nigh nips nits nobs nods noel noes noir nook nope norm nosh nosy noun nova
 nubs nude nuke null numb nuns nuts oafs oaks oars oats oboe odds odes odor ogee ogle ogre ohms oils
-oily oink okay okra olds oleo omen omit ones onus onyx oops oozy opal opts opus oral orbs orca ores
+oily oink okay okra olds oleo omen omit ones onus
+onyx oohs oops oozy opal opts opus oral orbs orca ores
 oryx orzo ouch ours oust outs ouzo ovum owed owes owls owns oxen pact pads pall pals pane pang pans
 papa paps pare pars pate pats pawn paws pays peal peas peat pecs peed peep pees pegs pelt pend pens
 pent peon peps perk perm pert peso pest pets pews pfft phew phis pica pics pied pies pigs pike ping
 pins pips pita pith pits plat plea pled plop plow ploy plus pock pods poky poll polo pols poly pomp
-poms pooh poop pope pops pore posh posy pots pout pram prep prey prig prim prof prom pros prow psst
+poms pong pooh poop pope pops pore posh posy pots
+pout pram prep prey prig prim prof prom pros prow psst
 pubs puce puck pugs puke pulp puma punk puns punt puny pupa pups purl puss puts putt pyre quad quay
 quid quip quod rack racy rads raga rags raja rams rand rant raps rapt rash rasp rath rats rave rays
 raze razz ream reap rear redo reds reek refs rein rend repo reps revs rhea rhos ribs rick rids rife
 riff rift rigs rile rill rime rims rind rink riot rips rite roan robs rods roes roil romp rook ropy
-rota rote rots roue rout rove rows rube rubs ruck rued rues ruff rugs rump rums rune rung runs runt
+rota rote roti rots roue rout rove rows rube rubs
+ruck rued rues ruff rugs rump rums rune rung runs runt
 ruse rusk ruts ryes sacs sago sags sake sane sans saps sari sash sass sate sawn saws saxe says scab
 scam scat scow scry scud scum seam sear seas secs sect seem seep seer sees semi serf seta sets sewn
 sews shad shag shah sham shaw shim shin shiv shod shoo shun sics sill silo silt sims sine sins sips
@@ -80,12 +93,15 @@ tars tart tats taus taut taxa teak teal teas teat tech teed teem teen tees temp 
 thou thru thud thug thus tics tied tier ties tiff tike tiki till tils tine ting tins tips tits toed
 toes toff tofu toga togs toil toke toll tome toms tong tons toot tope tops tors tort tote tots tout
 tows toys tram trek trio trod trug tsar tuba tubs tufa tuft tugs tuns turf tusk tuts tutu twee twit
-twos tyke typo tyre tyro tzar ukes ulna umps unto urea urns used uses vacs vale vamp vane vans vats
-veal veep veer veld vena vend vent veto vets vial vibe vied vies vile vims viol visa vise vita viva
+twos tyke typo tyre tyro tzar ukes ulna umps unto
+urea urns used uses vacs vale vamp vane vans vape vats
+veal veep veer veld vena vend vent veto vets vial
+vibe vied vies vile vims viol visa vise vita viva vlog
 void vole vows wack wadi wads waft wage wags waif wale wane ward ware warp wars wart wast watt waxy
 ways weal wean webs weds weer weft weir weld welt wend wept wets wham whee whet whew whey whir whit
 whiz whoa whom whop whys wick wifi wigs wiki wile wilt wily wimp wino wins wiry wisp wits woad woes
-woks wold womb wonk woof woos wort wove writ wuss yaks yams yang yaps yawl yawp yeah yech yens yeti
+woks wold womb wonk wont woof woos wort wove wows writ
+wuss yaks yams yang yaps yawl yawp yeah yeas yech yens yeti
 yews yins yipe yips yoga yogi yoke yore yowl yuan yuck yule yurt zags zany zaps zebu zeds zein zeta
 zigs zing zips ziti zits zoos
 
@@ -126,7 +142,8 @@ choke chomp chops chord chore chows chuck chugs chump chums chunk churl churn ch
 circa cists cited cites civet civic civil clack clams clang clank clans claps claws clays cleat
 clefs cleft clime clink clips clods clogs clone clops clots clout clove cloys clubs cluck clued
 clues clump clung clunk coals coati coats cobra cocks cocky codas codec coded coder codes codex
-codon coifs coils coins cokes colas colic colon color colts comas combo combs comes comfy comic
+codon coifs coils coins cokes colas colds colic
+colon color colts comas combo combs comes comfy comic
 comma conch condo coned cones coney conga conic conks cooed cooks cools coops coots coped copes
 copse cords cored cores corgi corks corky corns corny corps costs cotes cough coupe coups coven
 coves covet covey cowed cowls coxes coyer coyly coypu crabs crags cramp crams crank crape crass
@@ -134,7 +151,8 @@ crave craze credo creed creel creme crepe crept cress crews cribs crick cried cr
 croak crock croft crone crony crook croon crops croup crows crude cruds crypt cubby cubed cubes
 cubic cubit cuffs cuing culls cults cumin curbs curds cured cures curia curio curls curry curse
 curvy cushy cusps cuter cutie cyans cyber cynic cysts czars daces dacha daddy daffy dales dally
-dames damns damps dandy dared dares darns darts dated dates datum daubs daunt dawns dazed dazes
+dames damns damps dandy dared dares darks darns
+darts dated dates datum daubs daunt dawns dazed dazes
 deals dealt deans dears deary death debar debit debts debug debut decaf decal decks decor decos
 decoy decry deeds deems deeps defer defog deice deify deign deity delis dells delve demon demos
 demur denim dents depot derby desks deter deuce devil dhows dials diced dicer dices dicey dicta
@@ -173,7 +191,8 @@ ghoul gibed gibes giddy gifts gilds gills gilts gimme girds girls girly girth gi
 gizmo glade gland glaze glean glens glint gloat globs gloms gloom gloop gloss glows glued glues
 gluey gluts glyph gnarl gnash gnats gnaws gnome goads goals goats godly goers going golds golem
 golfs golly gonad goner gongs gonna gonzo goods goody gooey goofs goofy goons goopy gored gores
-gorge gorse goths gotta gouge gourd gouts gouty gowns grabs grads graft grail gramp grams grays
+gorge gorse goths gotta gouge gourd gouts gouty
+gowns grabs grads graft grail gramp grams grans grays
 grebe greys grids grime grimy grins gripe grips grist grits groat grogs groin groom grope gross
 grout grows grubs gruel gruff grump grunt guano guava gucks guild guile guilt guise gulch gulfs
 gulls gully gulps gumbo gummy gunks gunky guppy gurus gushy gusto gusts gusty gutsy gutty guyed
@@ -190,16 +209,19 @@ humid humor humph humps humus hunch hunks hunky hunts hurls hurts husks husky hu
 hymns hyped hyper hypes iambs icier icily icing icons ideas idiom idiot idled idler idles idols
 idyll idyls iliac iller imago imams imbue imped impel imply inane inapt inbox incur index indie
 inept inert infer infix infra ingot inked inkle inlay input inset inter intro inure ionic iotas
-irate iring irked irons isled isles islet itchy items jabot jacks jaded jades jails jambs jammy
+irate iring irked irons isled isles islet itchy
+items ivies jabot jacks jaded jades jails jambs jammy
 japed japes jaunt javas jawed jazzy jeeps jeers jells jerks jerky jests jetty jibed jibes jiffy
 jihad jilts jived jives jocks joins joist joked joker jokes jokey jolts joule joust jowls jowly
-joyed judos jukes julep jumbo jumps jumpy junks junky junta juror jutes kabob kales kanji kapok
+joyed judos jukes julep jumbo jumps jumpy junco
+junks junky junta juror jutes kabob kales kanji kapok
 kappa kaput karat karma karst kazoo kebab keels keens keeps kerbs ketch keyed khaki khans kicks
 kiddo kills kilns kilos kilts kinda kinds kings kinks kinky kiosk kited kites kiths kitty kiwis
 knack knaps knars knave kneed knees knell knelt knits knobs knoll knots knows koans kolas kooks
 kooky krill krona krone kudos kudzu labor laced laces lacey lacks laded laden lades lager laird
 lairs laity lakes lamas lambs lamed lamer lames lamps lands lanes lanky lapel lapse larch lards
-lardy larks larva lasso lasts latex lathe laths latte lauds lavas laved laves lawns laxer laxly
+lardy largo larks larva lasso lasts latex lathe
+laths latte lauds lavas laved laves lawns laxer laxly
 lazed lazes leach leads leafs leafy leaks leaky leans leant leaps leapt leash ledge leech leeks
 leers leery lefts lefty leggy legit lemma lemur lends leper letup levee liars libel licks liege
 liens lifer lifts liked liken likes lilac lilts limbo limbs limed limes limey limns limos limps
@@ -210,9 +232,11 @@ looks looms loons loony loops loopy loots loped lopes lords lores loris lorry lo
 lotto lotus lough loupe louse lousy louts loved lover loves lowed lowly lubed lubes lucid lucks
 lucre luffs luges lulls lumen lumps lumpy lunar lunge lungs lupin lupus lurch lured lures lurid
 lurks lusts lusty lutes lycra lying lymph lyres lyric macaw maces macho macro madam madly mafia
-mages magma maids mails maims mains maize maker makes malls malts malty mamas mamba mambo mamma
+mages magma maids mails maims mains maize maker
+makes males malls malts malty mamas mamba mambo mamma
 manes mange mango mangy mania manic manky manly manna manse manta mares marks marts masks mason
-massy masts mated mater mates matey matte mauls mauve maven maxed maxim mayos mazes meads meals
+massy masts mated mater mates matey maths matte
+mauls mauve maven maxed maxim mayos mazes meads meals
 mealy means meany meats meaty mecca media medic meets melds melee melts memes memos mends menus
 meows merer merit mesas meshy meted metes metre metro mewed mewls mezzo micas micro middy midge
 midst miffs might mikes miles milks milky mills mimed mimes mimic mince minds mined miner mines
@@ -222,14 +246,16 @@ moldy moles molls molly molts momma mommy monks mooch moods moody mooed moons mo
 moped mopes mopey moray morel mores morns moron morph mosey mossy motes motet moths mothy motif
 motto mould moult mourn mousy moved mover moves mowed mower moxie mucks mucky mucus muffs mufti
 muggy mulch mules mulls mummy mumps murks murky mused muses mushy musks musky musty muted muter
-mutes mutts muzzy myrrh myths nabob nacho nacre nadir naiad nails named names nanas nanny napes
+mutes mutts muzzy myrrh myths nabob nacho nacre
+nadir naiad nails naked named names nanas nanny napes
 nappy narcs nasal nasty natal natch natty naval navel naves navvy neaps nears neath necks needs
 needy neigh neons nerds nerdy nervy nests newer newly newsy newts nexus nicer niche nicks niece
 nifty nimbi nines ninja ninny nippy niter nitre nitro nitty nobly nodal nodes noels nohow nomad
 nonce nooks noons noose norms nosed noses nosey notch notes nouns novas nubby nudes nuked nukes
 nulls nutty nylon nymph oaken oared oases oasis oaten oaths obese obeys oboes ocher ochre octal
 octet odder oddly odium odors odour offal ogled ogles ogres oiled oiler oinks okapi okays okras
-olden older oldie oleos ombre omega omens omits onset oomph oozed oozes opals opens opine opium
+olden older oldie oleos ombre omega omens omits
+onset oohed oomph oozed oozes opals opens opine opium
 opted optic orals orate orcas oriel osier ounce ousts outdo outed outgo outre outta ouzos ovals
 ovary ovate ovens overt ovine ovoid ovule owing owlet owned oxbow oxide ozone paced pacer paces
 pacey packs pacts paddy padre paean pagan paged pager pages pails pains pairs paled paler pales
@@ -263,11 +289,13 @@ rouse routs roved rover roves rowan rowdy rowed rower rubes ruble rucks ruddy ru
 ruing ruins ruled rules rumba rummy rumor rumps runes rungs runic runny runts runup rupee ruses
 rusks rusts rutty saber sable sabre sacks sadly safer sagas sager sages saggy sagos sails saint
 sakes sales sally salon salsa salts salve salvo samba sands saner sappy saris sassy sated sates
-satin satyr saucy sauna saute saved saver saves savoy savvy sawed scabs scald scalp scaly scamp
+satin satyr saucy sauna saute saved saver saves
+savoy savvy sawed saxes scabs scald scalp scaly scamp
 scams scans scant scarp scars scary scats scion scoff scoot scope scorn scour scowl scows scram
 scrap scree scrim scrip scrum scuba scuds scuff scull scums seals seams seamy sears seats sects
 sedan sedge seeds seedy seeks seems seeps seers segue selfs sells semis sends senor sepal sepia
-serfs serge serif serum servo setup sever sewed sewer shack shads shady shaft shags shahs shaky
+serfs serge serif serum servo setup sever sewed
+sewer sexes shack shads shady shaft shags shahs shaky
 shale shalt shams shank shard shawl shaws sheaf shear sheds sheen sheer sheik shied shier shies
 shill shims shins ships shire shirk shivs shlep shoal shoes shoos shops shorn shots shown shows
 showy shred shrew shuck shuns shunt shush shuts shyly sided sides sidle siege sieve sifts sighs
@@ -308,7 +336,8 @@ turns tusks tutti tutus tuxes twain twang tweak tweed tweet twerp twigs twill tw
 twixt tying tykes typed types typos tyres tyros tzars udder ulcer ulnae ulnar ulnas ultra umbel
 umber umbra unarm unary unbar unbox uncap uncut undid undos undue unfed unfit unfix unhip unify
 units unity unlit unman unmet unpeg unpin unsay unset unwed unzip upend upped ureas urged urges
-usage users usher using usurp usury uteri utile utter uvula vagus vales valet valor vamps vanes
+usage users usher using usurp usury uteri utile utter
+uvula vagus vales valet valor vamps vanes vaped vapes
 vapid vapor vases vaunt veals veers vegan veils veins veiny velds veldt venal vends venom vents
 venue verbs verge verso verve vests vetch vexed vexes vials viand vibes vicar vices views vigil
 vigor viler vines vinyl viola viols viper viral vireo virus visas vises visor vista vitae vixen
@@ -321,8 +350,10 @@ whelk whelp whets wheys whiff whims whine whiny whips whirl whirs whist whits wh
 whoso wicks widen wider wield wifey wiggy wight wikis wilds wiles wills wilts wimps wimpy wince
 winch winds wined wines wings winks winos wiped wiper wipes wired wires wised wiser wises wisps
 wispy wives wolds wolfs wombs wonky woods woody wooed wooer woofs wools wooly woozy words wordy
-works worms wormy worts wrack wraps wrath wrens wrest wrier wring writs wroth wrung wryly xenon
-xylem yahoo yanks yappy yards yarns yawed yawls yawns yawps years yells yelps yetis yikes yodel
+works worms wormy worts wowed wrack wraps wrath
+wrens wrest wrier wring writs wroth wrung wryly xenon
+xylem yahoo yanks yappy yards yarns yawed yawls
+yawns yawps years yells yelps yeses yetis yikes yodel
 yogas yogis yoked yokel yokes yolks yours yowls yucca yucky yules yummy yuppy yurts zebus zeros
 zests zesty zetas zilch zincs zings zingy zippy zloty zonal zoned zones zooms
 
@@ -331,7 +362,8 @@ ablest aboard abodes aborts abound abrade abroad abrupt absorb absurd abused abu
 acacia accede accord accost accrue accuse acetic aching acidic acorns acquit acting actors acuity
 acumen adages adapts addend adders addict adding addled addles adduce adepts adhere adieus adjoin
 adjure adjust admins admits adobes adopts adored adores adorns adrift adroit adults advent adverb
-advert aerate aerial aeries affair affect affirm affray afield aflame afloat afresh agates agaves
+advert aerate aerial aeries affair affect affirm
+affray afield aflame afloat afresh agates agaves ageing
 ageism ageist agency agents aghast agreed agrees aiding ailing aiming airbag airbed airier airily
 airing airman airmen airway aisles alarms albeit albino albums alcove alders alerts alibis aliens
 alight aligns alkali allays allege alleys allied allies allots allows alloys allude allure alohas
@@ -357,9 +389,11 @@ basalt basely basest bashed bashes basics basils basing basins basked basses bas
 bathed bathes batiks bating batons batted batten batter bauble bawled baying bayous bazaar beachy
 beaded beadle beagle beamed beanie beards bearer beasts beaten beater beckon bedbug bedded bedeck
 bedlam bedpan beefed beeped beeper befall befell befits befoul begets beggar begged begins begone
-behalf behead beheld behest behold beiges belays belfry belied belies belled belles bellow belted
+behalf behead beheld behest behold beiges beings
+belays belfry belied belies belled belles bellow belted
 beluga bemoan bemuse bender benign benumb berate bereft berets berths beryls beseem besets bested
-bestir bestow betake betels betide betray betted bettor bevels bevies bewail bezels biased bibbed
+bestir bestow betake betels betide betray betted
+bettor bevels bevies bewail bezels biased biases bibbed
 bibles biceps bicker bidden bidder bidets biding biffed bigamy bigger bights bigots bigwig bikers
 biking bikini bilged bilges bilked billed billet billow binary binder binged binges bingos binned
 biomes bionic biopsy biotic bipeds birded birder birdie births bisect bishop bisons bisque bistro
@@ -415,7 +449,8 @@ coulee counts coupes coupon courts covens covers covert covets coveys cowboy cow
 coyest coyote coypus cozier cozily crabby cracks crafts crafty craggy cramps craned cranes cranks
 cranky cranny crapes crated crates craved craven craves crawls crawly crazed crazes creaks creaky
 creams creamy crease creche credos creeds creeks creels creeps creepy cremes creole crepes crests
-crewed crewel cricks criers crimes crimps cringe crises crisis crispy critic croaks croaky crocks
+crewed crewel cricks criers crimes crimps cringe
+crises crisis crisps crispy critic croaks croaky crocks
 crocus crofts crones crooks croons crotch croups croupy crowds crowed crowns cruddy cruder crumbs
 crumby crummy crusts crusty crutch cruxes crying crypts cubing cubism cubist cubits cuboid cuckoo
 cuddle cuddly cudgel cuffed culled cumins cupful cupola cupped curacy curare curate curbed curdle
@@ -424,7 +459,8 @@ curves cussed cusses cutest cutesy cuties cutler cutlet cutoff cutout cutter cyb
 cyclic cygnet cymbal cynics cypher cystic dabbed dabble dachas dactyl daemon dafter dahlia dainty
 daises damask dammed damned damped dampen damper damply damsel damson danced dances dander dandle
 dangle danker dapper dapple daring darken darker darkly darned darner darted darter dashed dasher
-dashes dating dative datums daubed dauber dawdle dawned daybed dazing dazzle deacon deaden deadly
+dashes dating dative datums daubed dauber dawdle
+dawned daybed dazing dazzle deacon deaden deader deadly
 deafen deafer dearer dearie dearly dearth deaths debark debase debits debris debtor debugs debunk
 debuts decals decamp decant decays deceit decked decode decors decoys decree deduct deeded deemed
 deepen deeper deeply deface defame defect defers defied defies defile deform defray defter deftly
@@ -488,7 +524,8 @@ furore furors furred furrow fusees fusing fusion fussed fusses futile futons gab
 gadded gaffed gaffer gaffes gagged gaggle gaiety gained gainer gaiter galena galled galley galoot
 galore galosh gambit gamble gambol gamely gamers gamete gamier gamine gaming gammas gammon gamuts
 gander ganged gangly gannet gantry gaping gapped garbed garble gargle garish garner garnet garret
-garter gasbag gashed gashes gasket gasped gassed gateau gating gators gauche gaucho gauged gauges
+garter gasbag gashed gashes gasket gasped gassed
+gasses gateau gating gators gauche gaucho gauged gauges
 gauzes gavels gawked gawped gazebo gazing gazump geared geckos geezer geisha gelato gelded gelled
 gemmed gender genera genial genies genius genome genres gently gentry geodes getter geyser ghosts
 ghouls giants gibber gibbet gibbon gibing giblet gifted gigged giggle giggly gigolo gilded gilder
@@ -564,7 +601,8 @@ litmus litres livens livers livery living llamas loaded loader loafed loafer loa
 loaves lobbed lobing locale locals loches locked lockup locust lodged lodger lodges lofted logged
 logger loggia logics logins logjam logout loiter lolled lollop loners longed longer loofah looked
 looker lookup loomed looney looped loosed loosen looser looses looted looter loping lopped lopper
-loquat lorded lordly losers losing lotted lottos louder loudly loughs loused louses louver louvre
+loquat lorded lordly losers losing losses lotted
+lottos louder loudly loughs loused louses louver louvre
 lovers loving lowers lowest lowing lubber lubing lucent lucked luffed lugged lugger lulled lumbar
 lumens lummox lumped lunacy lunate lunged lunges lupine lupins luring lurked lurker lusher lushly
 lusted luster lustre luxury lyceum lychee lycras lymphs lynxes lyrics macaws machos macros madame
@@ -587,13 +625,15 @@ misted mister misuse miters mitres mixers mixing mizzen moaned moaner mobbed moc
 modals models modems modify modish module modulo moguls mohair moiety molars molded molder molest
 molted molten moneys monger monies monody months mooing mooned moored mooted mopeds moping mopish
 mopped moppet morale morals morass morays morbid morels morgue morons morose morphs morrow mortal
-mortar mosaic mosque motels motets motifs motile motive motley motors mottle mottos moulds mouldy
+mortar mosaic mosque mosses motels motets motifs
+motile motive motley motors mottle mottos moulds mouldy
 moults mounds mounts mourns moused mouser mouses mousey mousse mouths mouthy movers movies moving
 mowers mowing mucked mucous mudded muddle muffed muffle muftis mugged mugger mukluk mulled muller
 mullet mumble mummer murals murder murmur muscat mushed musher mushes musics musing musket muskox
 muslin mussed musses muster mutant mutate mutely mutest muting mutiny mutton mutual muumuu muzzle
 myopia myopic myriad myrrhs myrtle mystic mythic nabbed nabobs nachos nacres nadirs nagged nagger
-naiads nailed nailer namely naming napalm napped nasals nausea navels neared nearer neaten neater
+naiads nailed nailer namely naming napalm napped
+nasals nausea navels navies neared nearer neaten neater
 nebula necked needed negate neighs nerved nerves nested nester nestle nether netted nettle neural
 neuron neuter newbie newest newton niacin nicely nicest nicety niched niches nicked nicker nieces
 niggle nights nimbly nimbus ninjas ninths nipped nipper nipple nitric nitwit nobble nobler nobles
@@ -651,7 +691,8 @@ racism racist racked racoon radars radial radian radios radium radius radons raf
 rafter ragbag ragged raging raglan ragout ragtag raided raider railed rained raised raises rajahs
 raking rakish ramble ramens ramify ramjet rammed ramped ramrod rancid rancor ranged ranges ranked
 ranker rankle rankly ransom ranted ranter rapier rapine rapped rapper raptor rarefy rarest raring
-rarity rasher rashly rasped raster raters ratify rating ration ratios rattan ratted ratter ravage
+rarity rasher rashes rashly rasped raster raters
+ratify rating ration ratios rattan ratted ratter ravage
 ravens ravine raving ravish rawest rayons razing razors razzed razzes reacts realer realms realty
 reamed reamer reaped reaper reared rebate rebels reboot rebore reborn rebuff rebuke rebuts recant
 recaps recast recede recess recite reckon recode recoil recons recopy recoup rectal rector rectos
@@ -668,7 +709,8 @@ reuses revamp revels reverb revere revert revile revise revive revoke revolt rev
 rewind rewire reword rework rewrap rhesus rheums rheumy rhinos rhymed rhymer rhymes ribald ribbed
 richer riches richly ricing rictus ridden riders ridged ridges riding rifest riffed riffle rifled
 rifles rigged rigger rights rigors rigour riling rimmed ringed ringer rinsed rinses rioted rioter
-ripely ripens ripest ripoff ripped ripper risers rising risked risque ritual rivals rivers rivets
+ripely ripens ripest ripoff ripped ripper risers
+rising risked risque ritual rivals rivers rivets roadie
 roamed roared roasts robbed robber robing robins robots robust rocked rocker rococo rodent rodeos
 rogues roiled rolled romped roofed roofer rooked rookie roomed roomer roosts rooted rooter ropier
 roping rosary rosier rosily roster rotary rotgut rotors rotted rotten rotter rotund rouble rouged
@@ -686,7 +728,8 @@ sconce scones scoops scoots scoped scopes scorch scored scorer scores scorns sco
 scowls scrams scraps scrawl screed screes screws screwy scribe scrimp scrims scrips scrubs scruff
 scrums scubas scuffs sculls sculpt scummy scurry scurvy scythe seabed seadog sealed sealer seaman
 seamed seamen seance seared seated seater seaway secant secede sector sedans sedate sedges seduce
-seeded seeder seeing seeker seemed seemly seeped seesaw seethe segued segues seized seizes seller
+seeded seeder seeing seeker seemed seemly seeped
+seesaw seethe segued segues seized seizes selfie seller
 selves senate sender senile senora sensed sensei senses sensor sentry sepals sepias sepsis septet
 septic septum sequin serape seraph serene serges serial serifs sermon serous serums serval served
 server serves servos sesame sestet settee setter setups sevens severe severs sewage sewers sewing
@@ -706,7 +749,8 @@ skulls skunks skycap skyway slacks slaked slakes slalom slangs slangy slants sla
 slaved slaver slaves slayer sleaze sleazy sledge sleeps sleepy sleets sleety sleuth slewed sliced
 slicer slices slicks slider slides sliest slight slimed slimes slings slinks slinky slippy slitty
 sliver sloops sloped slopes sloppy sloshy sloths slouch slough sloven slowed slower sludge sludgy
-sluice slumps slurps slurry slushy smacks smarmy smarts smarty smears smells smelly smelts smidge
+sluice slumps slurps slurry slushy smacks smalls
+smarmy smarts smarty smears smells smelly smelts smidge
 smiled smiler smiles smiley smirch smirks smites smiths smithy smocks smoggy smoked smoker smokes
 smokey smooch smudge smudgy smugly smutty snacks snafus snails snaked snakes snappy snared snares
 snarfs snarky snarls snarly snatch snazzy sneaks sneaky sneers sniffs sniffy sniped sniper snipes
@@ -726,7 +770,8 @@ squint squire squirm squish stably stacks staffs staged stages stains stairs sta
 staler stales stalks stalls stamen stamps stance stanch stands stanza stared starer stares starry
 starts starve stasis stated states static stator staved staves stayed stayer steads steaks steals
 steams steamy steeds steels steely steers steins stench stents steppe sterns stewed sticks stiffs
-stifle stigma stiles stilts stings stingy stinks stinky stints stoats stocks stocky stodge stodgy
+stifle stigma stiles stills stilts stings stingy
+stinks stinky stints stoats stocks stocky stodge stodgy
 stogie stoics stoked stoker stokes stolen stoles stolid stolon stomas stomps stoned stoner stones
 stooge stools stoops stored stores storey storks storms stormy stouts stoves stowed strafe strait
 straps strata straws strays streak streps stress strewn strews strict strife strips stripy strive
@@ -749,7 +794,8 @@ teller tempos tempts tended tendon tenets tenner tenons tenors tenpin tensed ten
 tented tenter tenths tenure tepees tercel teredo termed terror tested tester testes testis tetchy
 tether texted thanes thatch thawed thefts theirs theism theist themed themes thence theses thesis
 thetas thieve thighs things thingy thinks thinly thirds thongs thorax thorns thorny though thrall
-thrash thresh thrice thrift throes throng throve thrown throws thrums thrush thrust thumbs thumps
+thrash threes thresh thrice thrift throes throng
+throve thrown throws thrums thrush thrust thumbs thumps
 thusly thwack thwart thymes thymus tiaras tibias ticked ticker tidbit tidied tidier tidies tidily
 tiding tiepin tiered tigers tildes tilers tiling tilled tiller tilted timbre timely timers timing
 tinder tinful tinged tinges tingle tingly tinier tinker tinkle tinned tinpot tinted tipoff tipped
@@ -774,7 +820,8 @@ unhand unholy unhook unhurt unions unisex unison united unites unjust unkind unl
 unload unmade unmake unmask unmoor unpaid unpick unpins unplug unread unreel unripe unroll unruly
 unsafe unsaid unseal unseat unseen unsent unshod unsnap unsold unstop unsung unsure untidy untied
 unties untold untrue unused unveil unwary unwell unwind unwise unworn unyoke unzips upbeat upcast
-upends upheld uphold upkeep upland uplift uplink upload upmost uppish uppity uprise uproar uproot
+upends upheld uphold upkeep upland uplift uplink
+upload upmost uppers uppish uppity uprise uproar uproot
 upsets upshot upside uptake uptick uptown upturn upward upwind urbane ureter urging urinal ursine
 usable usages ushers usurer usurps uterus utmost utopia utters vacant vacate vacuum vagary vaguer
 vainer vainly valets valise valors valour valued valuer values valved valves vamped vandal vanity
