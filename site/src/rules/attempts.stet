@@ -33,7 +33,9 @@ pub fn Attempts.record(edit self, attempt: Attempt) {
   @all.push(attempt)
 }
 
-pub fn Attempts.at(self, name: MealName) -> Attempt? { @all.first_where(saved => saved.name == name) }
+pub fn Attempts.at(self, name: MealName) -> Attempt? {
+  @all.first_where(saved => saved.name == name)
+}
 
 pub fn Attempts.latest(self) -> MealName {
   @all.last()?.name else MealName { waters: :lagoon, number: 1 }

@@ -49,7 +49,7 @@ pub Collection is Json
 pub fn Collection.keep(edit self, souvenir: Souvenir) {
   claim @souvenirs.any(kept => kept.name == souvenir.name and kept.pearls() >= souvenir.pearls())
 
-  // Playing a meal again never costs a necklace or a pearl.
+  // Playing a meal again never leaves fewer necklaces, or a meal with fewer pearls.
   claim @souvenirs.size >= old @souvenirs.size
   claim every at, before in old @souvenirs {
     @souvenirs[at].name == before.name and @souvenirs[at].pearls() >= before.pearls()
