@@ -11,6 +11,13 @@ Tap the teeth or type, and press Bite or Enter. The dots on a tooth are the bite
 
 It's written in Stet, whose pages are experimental. It has only been tried in Chromium.
 
+## Questions for the owner
+- **Should a jaw that has words, but can't finish, be announced too?** Today it isn't stuck, and plays on until no word fits or a hint says so. Announcing it at once would give away every wrong word.
+- **Is the no-hints pearl too easy?** A player can finish with hints, play again and copy the words. "Go back" also shows the first wrong bite for free. Either could cost the pearl.
+- **Should a meal keep more than one necklace?** A better one replaces the old without asking, even if it's shorter or has swapped the gold pearl for the no-hints one.
+- **Should Meals list the unfinished meals?** A shared meal or an earlier day's catch keeps its bites, but once another is opened, only its address leads back to it.
+- **Should the words come from a published dictionary?** A real word that isn't on the list is refused, and can leave a jaw stuck. The list also accepts a few that could offend, such as RETARD.
+
 ## The rules that it keeps
 
 ### Proved
@@ -23,7 +30,8 @@ It's written in Stet, whose pages are experimental. It has only been tried in Ch
 - The teeth, spares and gaps that are worked out for a word's preview are those of its bite. Putting them into a sentence is only tested.
 - A hint's word would be accepted, and starts a route that finishes the meal, with all the gold if the hint says so. "Go back" picks the start of the meal, or a later point that has a route to the end.
 - A hint gives up on the gold or on the meal, and "Go back" passes over a point, only if a search with every built-in word finds no route. That the search misses none is only tested.
-- No hint is given without marking the attempt as hinted, and spelling, biting, undoing, saving and loading keep the mark. "Play this again" starts a new attempt.
+- The page never asks for a hint without first marking an attempt as hinted, and spelling, biting and undoing keep the mark. That it marks the attempt on the screen, and saves it, is only tested.
+- A loaded meal has the saved mark, and just the saved bites, up to the first that the rules refuse. Playing a meal again starts a new attempt only if the saved one is finished, and otherwise goes on with it.
 - Recording one meal's progress leaves every other meal's as it was.
 - A souvenir has its meal's name and necklace. It has one pearl for finishing, one just if no gold tooth is left in any row, and one just if no hint was taken.
 - A meal's first necklace is added to the collection. A later one replaces it just if it has more pearls, or as many and more teeth. No other necklace changes at all.
@@ -42,12 +50,15 @@ The proofs are about calls that return, and stop at the rules' answers. Which wo
 - The preview's sentence says what the bite then does, in 400 games.
 - The dealt bites are everyday words, and each deeper water is harder for a careless player.
 - The canvas shows the rows as they are. Through a whole Abyss meal, tests read from its pixels the letter, dots and gold of every tooth in all five rows, the number on every snack in the line, and which spares are lit. The snacks' pictures, the necklace and the souvenir card are only spot-checked, and the frames in the middle of an animation aren't read.
+- Two tabs on one meal show the same bites and the same mark, whichever takes each step. If they save within a few milliseconds of each other, one save can be lost, and a browser that's killed can lose its last minute.
+- A necklace that the browser refuses to save is tried again with the next save. One that's missing comes back when its finished meal is opened.
+- A tooth is at least 32 pixels wide in 55 windows, from 320 by 280 up. A window that's too short scrolls.
 - The controls, messages, counts, links and saving.
 
 Nothing tests how the sounds sound.
 
 ## What the brief left open
-- **Stuck** means that no word fits the next snack. A jaw that has words but can no longer finish plays on, since seeing that coming is the game. A hint will say so, and either way the page offers to go back to the last point from which the meal can be finished.
+- **Stuck** means that no word fits the next snack. Then, or when a hint finds that the meal can't be finished, the page offers to go back to the last point from which the meal can be finished.
 - A snack takes an exact length, a tooth gives one letter to a word, and a word may be used again. An empty column stays a gap.
 - Undo is free, but it doesn't take back a hint.
 - The gold teeth are F, J, K, Q, V, W, X and Z.
@@ -61,7 +72,7 @@ Nothing tests how the sounds sound.
 | rules/words/ | The word lists. A meal is dealt from its name, so changing everyday.txt or the dealer can change every meal, and the pinned meals in the tests then fail. Add new words to other.txt, which dealing doesn't use. Saved bites are kept only as far as they still fit |
 | art/ | Everything that's drawn on a canvas |
 | session.stet, saved.stet, effects.stet | The meal being played, what's stored, and the running animations |
-| reading.tests | Reads letters and numbers from the canvas, for planning.tests. Its digits were only tried with DejaVu Sans |
+| reading.tests | Reads letters and numbers from the canvas, for planning.tests. It needs DejaVu Sans as the system's font. With Liberation Sans it misreads, and two of those tests fail |
 | The rest | The views, their wording and the sounds |
 
 It uses Stet's look, dialogs and icons. It leaves out widgets/shortcuts, since the keys here spell words and aren't a list of commands, and widgets/toasts, since a stuck jaw's notice has to stay until it's dealt with.
