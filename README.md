@@ -11,13 +11,6 @@ Tap the teeth or type, and press Bite or Enter. The dots on a tooth are the bite
 
 It's written in Stet, whose pages are experimental. It has only been tried in Chromium.
 
-## Questions for the owner
-- **Should a jaw that has words, but can't finish, be announced too?** Today it isn't stuck, and plays on until no word fits or a hint says so. Announcing it at once would give away every wrong word.
-- **Is the no-hints pearl too easy?** A player can finish with hints, play again and copy the words. "Go back" also shows the first wrong bite for free. Either could cost the pearl.
-- **Should a meal keep more than one necklace?** A better one replaces the old without asking, even if it's shorter or has swapped the gold pearl for the no-hints one.
-- **Should Meals list the unfinished meals?** A shared meal or an earlier day's catch keeps its bites, but once another is opened, only its address leads back to it.
-- **Should the words come from a published dictionary?** A real word that isn't on the list is refused, and can leave a jaw stuck. The list also accepts a few that could offend, such as RETARD.
-
 ## The rules that it keeps
 
 ### Proved
@@ -58,11 +51,13 @@ The proofs are about calls that return, and stop at the rules' answers. Which wo
 Nothing tests how the sounds sound.
 
 ## What the brief left open
-- **Stuck** means that no word fits the next snack. Then, or when a hint finds that the meal can't be finished, the page offers to go back to the last point from which the meal can be finished.
+- **Stuck** means that no word fits the next snack. Then, or when a hint finds that the meal can't be finished, the page offers to go back to the last point from which the meal can be finished. A jaw that has words, but can't finish, isn't announced.
 - A snack takes an exact length, a tooth gives one letter to a word, and a word may be used again. An empty column stays a gap.
-- Undo is free, but it doesn't take back a hint.
+- Undo and "Go back" are free, but they don't take back a hint. Playing a finished meal again starts clean.
+- A meal keeps one necklace.
+- Meals lists the next meal in each of the waters, and today's catch. Any other unfinished meal keeps its bites, and its address leads back to it.
 - The gold teeth are F, J, K, Q, V, W, X and Z.
-- There are about 15,000 words of three to six letters. The list was made for this game, so it will lack some real ones.
+- There are about 15,000 words of three to six letters. The game keeps its own list, so it will lack some real ones.
 
 ## The code
 
