@@ -5,6 +5,11 @@ expect ["MALE", "MALES", "BEINGS", "THREES", "RASHES", "WOWED", "GAY", "AGEING"]
   w => is_word(w)
 )
 
+// Those of these words that the shark would refuse.
+fn unknown(words: Str) -> List<Text> { read_words(words).filter(word => not is_word(word)) }
+
+expect unknown("anon aqua asides dues dug fro orc rapids safes sores tights") == []
+
 test "every word is listed once, and is three to six capital letters" {
   expect all_words.size == everyday_words.size + other_words.size
   for word in all_words {
