@@ -23,7 +23,7 @@ test "there are plenty of everyday words of each length" {
 }
 
 test "an everyday word that takes -ES has that form too" {
-  takes_none = ["EACH", "LESS", "LUSH", "MUCH", "SUCH"]
+  takes_none = ["EACH", "LESS", "MUCH", "SUCH"]
   missing = everyday_words.filter(word => {
     ["SS", "SH", "CH", "X"].any(ending => word.ends_with(ending))
       and word.size <= 4
