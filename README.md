@@ -41,6 +41,7 @@ The proofs are about calls that return, and stop at the rules' answers. Which wo
 - The search behind Hint and "Go back" misses no route, and a hint prefers everyday words. They're compared with a plain solver at every point of 600 games of 30 real meals, up to ten snacks and six letters. The search is also compared with trying every bite on 200 small jaws.
 - A name always deals the same meal. The first 100 meals of each of the four waters, every daily catch of 2027 and the list of everyday words are pinned. Six meals, at least one of each kind, are also checked in the browser, along with a game that was saved by the first version.
 - The preview's sentence says what the bite then does, in 400 games.
+- Every everyday word has its plural, unless a test lists it as having none, and about 250 irregular forms are known. The other words' forms were only looked through.
 - The dealt bites are everyday words, and each deeper water is harder for a careless player.
 - The canvas shows the rows as they are. Through a whole Abyss meal, tests read from its pixels the letter, dots and gold of every tooth in all five rows, the number on every snack in the line, and which spares are lit. The snacks' pictures, the necklace and the souvenir card are only spot-checked, and the frames in the middle of an animation aren't read.
 - Two tabs on one meal show the same bites and the same mark, whichever takes each step. If they save within a few milliseconds of each other, one save can be lost, and a browser that's killed can lose its last minute.
