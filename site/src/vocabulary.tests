@@ -1,6 +1,6 @@
 // What a player sees of the word list, in real meals.
-import test_tabs { css }
-import ./browsing { eat, open_game, status, type_keys }
+import test_tabs { BrowserTab, css, open_blank_tab }
+import ./browsing { columns, eat, open_game, status, type_keys }
 
 with test_tabs
 
@@ -22,4 +22,56 @@ test "DUG is accepted, and drops U and G" {
   tab.press("enter")
   expect tab.texts(css(".eaten li")) == ["JOY", "HOLY", "GLOW", "DUG"]
   expect tab.name_of(css("#picture")).ends_with(" U G.")
+}
+
+test "a coarse word is refused like any unknown one" {
+  tab = open_game("/?meal=abyss-28")
+  before = columns(tab)
+  eat(tab, "cock")
+  expect status(tab)[1] == "The shark doesn't know COCK. No tooth was worn."
+  expect columns(tab) == before
+}
+
+test "a hint goes back sooner than offer a coarse word" {
+  tab = open_game("/?meal=wreck-52")
+  eat(tab, "lawn law ranch worn")
+  expect status(tab)[0].starts_with("Bite the")
+  tab.click("Hint")
+  expect status(tab)[1] == "There are words to spell, but none that can finish this meal."
+  expect tab.is_visible("Go back 1 bite")
+}
+
+fn open_saved(name: Str, bites: Str, souvenirs: Str = "") -> BrowserTab {
+  tab = open_blank_tab()
+  tab.set_frame_rate(4)
+  attempt = `{"name":` + name + `,"bites":` + bites + `,"is_hinted":false}`
+  tab.store(:local, "attempts", `{"all":[` + attempt + "]}")
+  tab.store(:local, "necklaces", `{"souvenirs":[` + souvenirs + "]}")
+  tab.visit("/")
+  tab
+}
+
+// The bite is COCK.
+fn open_saved_abyss() -> BrowserTab { open_saved(`{"waters":"abyss","number":28}`, "[[0,1,4,6]]") }
+
+test "a meal that was saved with a coarse first bite opens with no bites" {
+  tab = open_saved_abyss()
+  expect tab.is_visible("Abyss 28") and tab.is_disabled("Undo")
+  expect columns(tab)[0].starts_with("C 2,")
+}
+
+test "a meal that was finished with a coarse word opens before it, and keeps its necklace" {
+  name = `{"waters":"wreck","number":52}`
+  bites = "[[6,4,3,2],[6,4,3],[6,4,2,5,1],[3,4,6,2],[3,4,5,0],[3,1,4,5,0],[2,5,1],[0,1,2,5,6]]"
+  souvenir = `{"name":`
+    + name
+    + `,"necklace":[76,65,87,78,67,72,79,67,75,84,87,82],`
+    + `"words":["LAWN","LAW","RANCH","WORN","COCK","CHOCK","WET","POWER"],`
+    + `"has_all_gold":true,"is_unaided":true}`
+  tab = open_saved(name, bites, souvenirs: souvenir)
+  expect tab.texts(css(".eaten li")) == ["LAWN", "LAW", "RANCH", "WORN"]
+  tab.click("Undo")
+  tab.click("Necklaces")
+  expect tab.is_visible("Wreck 52, 3 pearls: L A W N C H O C K T W R")
+  expect tab.stored(:local, "necklaces") == `{"souvenirs":[` + souvenir + "]}"
 }
