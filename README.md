@@ -42,6 +42,7 @@ The proofs are about calls that return, and stop at the rules' answers. Which wo
 - A name always deals the same meal. The first 100 meals of each of the four waters, every daily catch of 2027 and the list of everyday words are pinned. Six meals, at least one of each kind, are also checked in the browser, along with a game that was saved by the first version.
 - The preview's sentence says what the bite then does, in 400 games.
 - Every everyday word has its plural, unless a test lists it as having none, and about 250 irregular forms are known. The other words' forms were only looked through.
+- None of about 100 slurs and obscenities is a word, and nor are their plurals.
 - The dealt bites are everyday words, and each deeper water is harder for a careless player.
 - The canvas shows the rows as they are. Through a whole Abyss meal, tests read from its pixels the letter, dots and gold of every tooth in all five rows, the number on every snack in the line, and which spares are lit. The snacks' pictures, the necklace and the souvenir card are only spot-checked, and the frames in the middle of an animation aren't read.
 - Two tabs on one meal show the same bites and the same mark, whichever takes each step. If they save within a few milliseconds of each other, one save can be lost, and a browser that's killed can lose its last minute.
@@ -59,6 +60,7 @@ Nothing tests how the sounds sound.
 - Meals lists the next meal in each of the waters, and today's catch. Any other unfinished meal keeps its bites, and its address leads back to it.
 - The gold teeth are F, J, K, Q, V, W, X and Z.
 - There are about 15,000 words of three to six letters. The game keeps its own list, so it will lack some real ones.
+- A word that could be taken for a slur or an obscenity is left off the list, even if it has a harmless meaning too. It's unknown like any other, and a saved meal that used one opens just before that bite. A necklace that was earned with one stays as it is, with the word on its card. Mild words, such as IDIOT and BUM, are accepted.
 
 ## The code
 

@@ -12,7 +12,7 @@ oft ohm oho ohs ole oof ooh ops orc ova pap par pas
 pec pee pep per pew phi pic pip pix ply poi pol pom
 poo pow pox pro psi pug pun pus qua rad rah raj rec ref rem rep ret rev rho roc roe rue rum rut sac
 sax sec sex shh sic sim sis ska sod sol sop sot sox soy sty sub sup tad tam tao tat tau tee thy tic
-til tin tis tit tog tom tor tot tsk tun tut tux ugh uke ump ups vac veg vex via vie vim vis wad wan
+til tin tis tog tom tor tot tsk tun tut tux ugh uke ump ups vac veg vex via vie vim vis wad wan
 wee wit wiz woe wok woo wow wry yaw yay yea yen yep yew yin yip yon yuk yum yup zag zed zen zig zit
 
 aahs abbe abed abet ably abut aced aces achy acme
@@ -32,7 +32,7 @@ bunk buns bunt buoy burg burl burp burr bust buts
 butt buys byes byre byte cabs cads cagy calk cams cans
 cant capo caps carb carp cars cask cats caws cede
 celt cent cert chad chai chap char chic chid chit chow
-chug chum ciao cist cite clad clan clef clod clog clop clot cloy coax cobs cock coda cods coed cogs
+chug chum ciao cist cite clad clan clef clod clog clop clot cloy coax cobs coda cods coed cogs
 coif coke cola cols colt coma comp cone conk cons coop coos coot cops core cosy cote cots coup cove
 cowl cows coxa crag crud crux cubs cuds cued cues cuff cull cult cups curb curd curs curt cusp cuss
 cuts cwms cyan cyst czar dabs dace dads daft dais
@@ -102,7 +102,7 @@ ruck rued rues ruff rugs rump rums rune rung runs runt
 ruse rusk ruts ryes sacs sago sags sake sane sans saps sari sash sass sate sawn saws saxe says scab
 scam scat scow scry scud scum seam sear seas secs
 sect seem seep seer sees semi sera serf seta sets sewn
-sews shad shag shah sham shaw shim shin shiv shod shoo shun sics sill silo silt sims sine sins sips
+sews shad shah sham shaw shim shin shiv shod shoo shun sics sill silo silt sims sine sins sips
 sire sirs sits skew skim skis skit slab slag slat slaw slay sled slew slid slit slob sloe slog slop
 slum slur smog smut snag snit snob snot snub sobs sods sole solo sols soma sons soot sops sots sown
 sows soya soys spam span spar spas spat spay spec
@@ -110,7 +110,7 @@ sped spew spit spiv spry spud spun spur stab stag stat
 stow stub stud stun stye subs suck suds sued sues suet sulk sump sums suns sups suss swab swag swat
 swig swum sync tabs tabu tach tack tact tads tags talc tamp tams tang tans taps tare tarn taro tarp
 tars tart tats taus taut taxa teak teal teas teat tech teed teem teen tees temp tens term tern thee
-thou thru thud thug thus tics tied tier ties tiff tike tiki till tils tine ting tins tips tits toed
+thou thru thud thug thus tics tied tier ties tiff tike tiki till tils tine ting tins tips toed
 toes toff tofu toga togs toil toke toll tome toms
 tong tons toot tope tops tori tors tort tote tots tout
 tows toys tram trek trio trod trug tsar tuba tubs tufa tuft tugs tuns turf tusk tuts tutu twee twit
@@ -171,7 +171,7 @@ choke chomp chops chord chore chows chuck chugs
 chump chums chunk churl churn chute cigar cilia cinch
 circa cists cited cites civet civic civil clack clams clang clank clans claps claws clays cleat
 clefs cleft clime clink clips clods clogs clone clops clots clout clove cloys clubs cluck clued
-clues clump clung clunk coals coati coats cobra cocks cocky codas codec coded coder codes codex
+clues clump clung clunk coals coati coats cobra cocky codas codec coded coder codes codex
 codon coeds coifs coils coins cokes colas colds colic
 colon color colts comas combo combs comes comfy comic
 comma comps conch condo coned cones coney conga
@@ -268,7 +268,7 @@ lardy largo larks larva lasso lasts latex lathe
 laths latte lauds lavas laved laves lawns laxer laxly
 lazed lazes leach leads leafs leafy leaks leaky leans leant leaps leapt leash ledge leech leeks
 leers leery lefts lefty leggy legit lemma lemur lends leper letup levee liars libel licks liege
-liens lifer lifts liked liken likes lilac lilts limbo limbs limed limes limey limns limos limps
+liens lifer lifts liked liken likes lilac lilts limbo limbs limed limes limns limos limps
 lined liner lines lingo lings links linos lints linty lions lipid lippy liras lisle lisps lists
 liter lithe litre lived liven lives livid loach
 loads loafs loams loamy loans loath lobby lobed lobes
@@ -302,7 +302,7 @@ nappy narcs nasal nasty natal natch natty naval navel naves navvy neaps nears ne
 needy neigh neons nerds nerdy nervy nests newer newly newsy newts nexus nicer niche nicks niece
 nifty nimbi nines ninja ninny nippy niter nitre nitro
 nitty nixes nobly nodal nodes noels nohow noirs nomad
-nonce nooks noons noose norms nosed noses nosey
+nooks noons noose norms nosed noses nosey
 notch notes nouns novae novas nubby nudes nuked nukes
 nulls nutty nylon nymph oaken oared oases oasis oaten oaths obese obeys oboes ocher ochre octal
 octet odder oddly odium odors odour offal ogees
@@ -328,11 +328,11 @@ plums plunk plush pocks podgy podia poems poesy poets
 poise poked poker pokes pokey polar poled poles polio
 polka polls polos polyp polys pomps ponds pongs pooch
 pools poops popes poppy pored pores porky ports posed poser poses posit posse posts potty pours
-pouts pouty poxes prams prank prate prays preen preps preys prick pricy pried pries prigs primo
+pouts pouty poxes prams prank prate prays preen preps preys pricy pried pries prigs primo
 primp prink prion prior prise privy prods profs prole promo proms prone prong props prose prosy
 prows proxy prude psalm pshaw psych pucks pudgy puffs puffy puked pukes pukka pulls pulps pulpy
 pumas pumps punks punny punts pupae pupal pupas puree purer purge purls purrs pushy putts putty
-pygmy pying pylon pyres quads quaff quail qualm quark quart quash quasi quays queer quell query
+pygmy pying pylon pyres quads quaff quail qualm quark quart quash quasi quays quell query
 queue quids quiff quill quint quips quire quirk quirt quits quoit quoth rabbi rabid raced racer
 races racks radii radix radon raffs rafts ragas
 raged rages raids rails rains rajah rajas raked rakes
@@ -360,12 +360,12 @@ scrap scree scrim scrip scrum scuba scuds scuff scull scums seals seams seamy se
 sedan sedge seeds seedy seeks seems seeps seers
 segue selfs sells semis sends senor sepal sepia septa
 serfs serge serif serum servo setae setup sever sewed
-sewer sexes shack shads shady shaft shags shahs shaky
+sewer sexes shack shads shady shaft shahs shaky
 shale shalt shams shank shard shawl shaws sheaf shear sheds sheen sheer sheik shied shier shies
 shill shims shins ships shire shirk shivs shlep shoal shoes shoos shops shorn shots shown shows
 showy shred shrew shuck shuns shunt shush shuts shyly sided sides sidle siege sieve sifts sighs
 sigil sigma signs silks silky sills silos silts silty sines sinew singe sings sinks sinus sired
-sires sisal sissy sitar sited sites sixes sized sizes skein skews skids skied skier skies skiff
+sires sisal sitar sited sites sixes sized sizes skein skews skids skied skier skies skiff
 skimp skims skink skins skint skips skirl skits skive skulk skunk slabs slack slags slain slake
 slams slang slaps slash slats slave slaws sleds sleet slews slier slily slime slims slimy sling
 slink slips slits slobs sloes slogs sloop slops slosh sloth slots slows slugs slump slums slung
@@ -377,7 +377,7 @@ sooth soots sooty soppy sorer sores sorta sorts sough
 souls soups soupy sours souse sowed soyas spake spams spank spans spars spasm spate spats spawn
 spays speck specs spelt spews spied spiel spies spike spiky spilt spins spiny spire spite spits
 spivs splat splay spoof spook spool spoor spore spots spout sprat spree sprig spuds spume spumy
-spunk spurn spurs spurt squab squat squib stabs stags stagy staid stalk stank stark stars stash
+spurn spurs spurt squab squat squib stabs stags stagy staid stalk stank stark stars stash
 stats stave stays stead steed stein stems stent steps stews sties stile stilt stink stint stirs
 stoat stoic stoke stoma stony stoop stops stork stout stows strap stray strep strew strip strop
 strum strut stubs studs stung stunk stuns stunt stupa styes styli suave sucks sudsy suets suing
@@ -614,7 +614,7 @@ fitful fitted fitter fivers fixate fixers fixing
 fixity fizzed fizzes fizzle fjords flabby flacks flacon
 flagon flails flairs flaked flakes flambe flamed flames flange flanks flared flares flashy flasks
 flatly flaunt flawed flaxen flaxes flayed flecks fledge fleece fleecy fleets fleshy flexed flexes
-flicks fliers flimsy flinch flings flints flinty flirts flirty floats flocks floods floors floozy
+flicks fliers flimsy flinch flings flints flinty flirts flirty floats flocks floods floors
 floppy florae floras floret florid florin flossy
 flours flouts flowed fluffs fluffy fluids flukes flumes
 flunks flunky flurry flutes fluxes flyers flying
@@ -656,7 +656,7 @@ gunmen gunned gunner gurgle gurney gushed gusher gushes gusset gusted gustos gut
 guzzle gypsum gyrate habits hacked hacker hackle haggis haggle haikus hailed hairdo halest haling
 halite hallos hallow haloes halons halted halter
 halved halves hammed handed hander hangar hanger hangup
-hanker hankie hansom harass harden harder harems haring harked harken harlot harmed harped harper
+hanker hankie hansom harass harden harder harems haring harked harken harmed harped harper
 harrow hashed hashes hassle hasten hatbox haters hatful hating hatpin hatred hatter hauled hauler
 haunch haunts havens having havocs hawing hawked hawker hawser haying hazard hazels hazier hazily
 hazing headed header healed healer heaped hearer hearse hearth hearts hearty heated heaths heaved
@@ -758,7 +758,7 @@ nasals nausea navels navies neared nearer neaten neater
 nebula necked needed negate neighs nerved nerves nested nester nestle nether netted nettle neural
 neuron neuter newbie newest newton niacin nicely nicest nicety niched niches nicked nicker nieces
 niggle nights nimbly nimbus ninjas ninths nipped nipper nipple nitric nitwit nobble nobler nobles
-nodded nodule noggin noised noises nomads nonces nonfat nooses norths noshes nosier nosing notary
+nodded nodule noggin noised noises nomads nonfat nooses norths noshes nosier nosing notary
 notate notify noting nougat nought novels novena novice nowise nozzle nuance nubbin nubile nuclei
 nudged nudges nudism nudist nudity nugget nuking nulled numbly nuncio nursed nurses nutlet nutmeg
 nutria nutted nutter nuzzle nylons nymphs oafish oaring obeyed obeyer oblate oblige oboist obsess
@@ -775,12 +775,12 @@ outcry outdid outfox outing outlaw outlay outran outrun outset outwit overdo ove
 owlets owners owning oxbows oxcart oxford oxides oxtail ozones pacers pacify pacing packed packer
 padded padres paeans paella pagans pagers paging pagoda pained paints paired palest paling palled
 pallet pallid pallor palmed palmer paltry pampas pamper panama pandas pander panels panics panned
-panted papacy papaya papers papery papist parers pariah paring parish parity parkas parked parlay
+panted papacy papaya papers papery parers pariah paring parish parity parkas parked parlay
 parley parlor parody parole parred parsec parsed parser parses parson parted partly pashas passed
 passel passer passes pastas pasted pastes pastor patchy patent paters pathos patina patios patois
 patron patted patten patter paunch pauper paused pauses paving pawing pawned pawpaw payday payees
 payers paying payoff payola payout peachy peahen peaked pealed pearls pearly pebbly pecans pecked
-pecker pectin pedals pedant peddle peeked peeled peeler peeped peeper peered peeved peeves peewee
+pectin pedals pedant peddle peeked peeled peeler peeped peeper peered peeved peeves peewee
 pegged pekoes pellet pelmet pelted pelvic pelvis
 pended penman penmen penned pennes penult penury pepped
 pepsin peptic perils perish perked permed perter pertly peruse pester pestle pestos petals petard
@@ -802,7 +802,7 @@ pooled pooped poorer poorly popgun poplar poplin popped popper poring porker por
 portly posers poseur posher posies posing posits posses possum postal posted potash potent potful
 potpie potted potter pounce pounds poured pourer pouted pouter powers powwow prance pranks prated
 prater prates prawns prayed preach precis preens prefab prefix prelim premed premix prepay preset
-presto pretax prewar preyed priced prices pricey pricks prided prides primal primed primer primes
+presto pretax prewar preyed priced prices pricey prided prides primal primed primer primes
 primly primos primps prints prions priors priory
 prised prises prisms prissy privet prized prizes probed
 probes probit proles prolix promos prompt prongs pronto proofs propel proses proton proved prover
@@ -835,7 +835,7 @@ relive reload relock remade remake remand remelt remiss remits remold remora ren
 renews rennet renown rented renter reopen repack repaid repast repave repays repeal repels repent
 repine replay repose repost repute reread reroll reruns resale rescan reseal reseat reseed resell
 resend resent resets resewn reshow reside resign resins
-resits resize resold resole resown rested resume retake retard
+resits resize resold resole resown rested resume retake
 retell retest retied reties retina retold retook retool retort retrod retros retune retype reused
 reuses revamp revels reverb revere revert revile revise revive revoke revolt revues revved rewash
 rewind rewire reword rework rewrap rhesus rheums
@@ -952,7 +952,7 @@ tipper tippet tipple tiptoe tiptop tirade tiring
 titans titbit titers tithed tithes titled titles titter
 tittle toasts toasty tocsin toddle toecap toeing togged toggle toiled toiler toilet tokens tolled
 tomboy tomcat tomtit toners tonics toning tonnes tonsil tooled tooted toothy tootle topics topped
-topper topple toques torpid torpor torque torrid torsos tortes tossed tosser tosses tossup totals
+topper topple toques torpid torpor torque torrid torsos tortes tossed tosses tossup totals
 totems toting totted totter toucan touche touchy
 toughs toupee toured tourer tousle touted towels towers
 towing townie toxics toxins toying traced tracer
