@@ -75,3 +75,11 @@ test "a meal that was finished with a coarse word opens before it, and keeps its
   expect tab.is_visible("Wreck 52, 3 pearls: L A W N C H O C K T W R")
   expect tab.stored(:local, "necklaces") == `{"souvenirs":[` + souvenir + "]}"
 }
+
+test "a meal that opened before a coarse bite keeps its word when another tab saves" {
+  set_time_limit(120s)
+  tab = open_saved_abyss()
+  type_keys(tab, "loc")
+  eat(open_game("/?meal=lagoon-2"), "now")
+  expect tab.texts(css(".moves .primary")) == ["Bite LOC"]
+}
