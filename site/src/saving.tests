@@ -102,6 +102,21 @@ test "a move in another meal leaves a tab's word and its dialog alone" {
   expect progress(spelling) == ("LAD", false) and spelling.is_visible("Bite WA")
 }
 
+test "a move in another meal leaves a tab alone, even if the rules refuse some of its saved bites" {
+  set_time_limit(120s)
+  tab = open_blank_tab()
+  tab.set_frame_rate(4)
+  bites = each("[[2,1,0]]", "[[2,1,0],[0,2,3]]", "[[2,1,0],[9,9,9],[2,1,0]]")
+  attempt = `{"name":{"waters":"lagoon","number":1},"bites":` + bites + `,"is_hinted":true}`
+  tab.store(:local, "attempts", `{"all":[` + attempt + "]}")
+  tab.visit("/")
+  type_keys(tab, "wa")
+  tab.click("How to play")
+  eat(open_game("/?meal=lagoon-2"), "now")
+  tab.click("Close")
+  expect progress(tab) == ("LAD", true) and tab.is_visible("Bite WA")
+}
+
 test "bites that couldn't be saved outlast another tab's save" {
   set_time_limit(120s)
   (tab, other) = (open_game(), open_game("/?meal=lagoon-2"))
