@@ -112,8 +112,12 @@ task follow_other_tabs {
 
   name = @play.meal.name
   if saved.attempts.at(name) is some(attempt) and attempt != attempt_of(@play) {
-    @play = saved.attempts.resume(name)
-    start_afresh()
+    // They may differ only by bites that the rules refuse.
+    resumed = saved.attempts.resume(name)
+    if attempt_of(resumed) != attempt_of(@play) {
+      @play = resumed
+      start_afresh()
+    }
   }
 }
 
