@@ -1,0 +1,76 @@
+// Plays Lagoon 1 more than once, to see which necklace it keeps.
+import test_tabs { BrowserTab, css }
+import ./browsing { eat, open_game }
+
+with test_tabs
+
+// Finishes the meal, and leaves its ending open.
+fn finish(tab: BrowserTab, words: Str, with_hint: Bool = false) {
+  if with_hint {
+    tab.click("Hint")
+    tab.press("escape")
+  }
+
+  eat(tab, words)
+  tab.click("See your necklace")
+}
+
+fn finish_again(tab: BrowserTab, words: Str, with_hint: Bool = false) {
+  tab.click("Play this again")
+  finish(tab, words, with_hint: with_hint)
+}
+
+// The open card's teeth, and the pearls that it has earned besides the one for finishing.
+fn shown(tab: BrowserTab) -> Text {
+  teeth = tab.name_of(css("#keepsake")).cut(':').1 else panic("the card names no teeth")
+  pearls = tab.texts(css("dialog .pearl.earned .goal"))
+  expect pearls[0] == "Eat every snack"
+  "{teeth.trim()}: {pearls[1..].join(", ")}"
+}
+
+// The same for the only necklace in the collection. This leaves the ending open again.
+fn kept(tab: BrowserTab) -> Text {
+  if tab.count(css("dialog")) > 0 { tab.click("Close") }
+  tab.click("Necklaces")
+  tab.click(css(".gallery button"))
+  necklace = shown(tab)
+  tab.click("Close")
+  tab.click("See your necklace")
+  necklace
+}
+
+test "a longer necklace with no hint doesn't take away the gold pearl" {
+  set_time_limit(120s)
+  tab = open_game()
+  finish(tab, "lad lad wade deer", with_hint: true)
+  expect kept(tab) == "L W A D E: Shed the gold"
+
+  finish_again(tab, "led led deer yard")
+  expect shown(tab) == "L D E R Y D: Take no hints"
+  expect kept(tab) == "L W A D E: Shed the gold"
+  tab.reload()
+  expect kept(tab) == "L W A D E: Shed the gold"
+}
+
+test "a necklace with the gold, shorter or longer, doesn't take away the no-hints pearl" {
+  set_time_limit(120s)
+  (words, teeth) =
+    each(("lad lad wade deer", "L W A D E"), ("led dew deer lady", "W D E E R L D Y"))
+  tab = open_game()
+  finish(tab, "led led deer yard")
+  finish_again(tab, words, with_hint: true)
+  expect shown(tab) == "{teeth}: Shed the gold"
+  expect kept(tab) == "L D E R Y D: Take no hints"
+}
+
+test "another pearl replaces a longer necklace, and then more teeth replace that" {
+  set_time_limit(120s)
+  tab = open_game()
+  finish(tab, "lad lad wade deer", with_hint: true)
+  finish_again(tab, "led led deer yard")
+  finish_again(tab, "lad lad deer were")
+  expect kept(tab) == "L D R W: Shed the gold, Take no hints"
+
+  finish_again(tab, "led dew deer lady")
+  expect kept(tab) == "W D E E R L D Y: Shed the gold, Take no hints"
+}
