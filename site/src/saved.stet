@@ -4,7 +4,7 @@ import ./rules/attempts { Attempts, attempt_of }
 import ./rules/play { Play }
 import ./rules/souvenir { Collection, souvenir_of }
 
-live necklaces = storage.slot("necklaces", Collection {})
+live necklaces = storage.slot("necklaces", Collection())
 live progress = storage.slot("attempts", Attempts {})
 live muted = storage.slot("muted", false)
 

@@ -42,9 +42,21 @@ pub fn Souvenir.pearls(self) -> Int {
   1 + (if @has_all_gold { 1 } else { 0 }) + (if @is_unaided { 1 } else { 0 })
 }
 
-// The best necklace from each meal, in the order that the meals were first finished.
-pub data Collection { souvenirs: List<Souvenir> = [] }
+// One necklace from each meal, in the order that the meals were first finished.
+pub type Collection { pub readonly souvenirs: List<Souvenir> = [] }
+  // Whatever is done to a collection, no meal loses its necklace or any of its pearls.
+  claim every method {
+    @souvenirs.size >= old @souvenirs.size
+      and (every at, before in old @souvenirs {
+        @souvenirs[at].name == before.name
+          and (if before.has_all_gold { @souvenirs[at].has_all_gold })
+          and (if before.is_unaided { @souvenirs[at].is_unaided })
+      })
+  }
+
 pub Collection is Json
+
+pub fn Collection.new() -> Collection { Collection {} }
 
 pub fn Collection.keep(edit self, souvenir: Souvenir) {
   claim @souvenirs.any(kept => kept.name == souvenir.name and kept.pearls() >= souvenir.pearls())
