@@ -27,7 +27,8 @@ It's written in Stet, whose pages are experimental. It has only been tried in Ch
 - A loaded meal has the saved mark, and just the saved bites, up to the first that the rules refuse. Playing a meal again starts a new attempt only if the saved one is finished, and otherwise goes on with it.
 - Recording one meal's progress leaves every other meal's as it was.
 - A souvenir has its meal's name and necklace. It has one pearl for finishing, one just if no gold tooth is left in any row, and one just if no hint was taken.
-- A meal's first necklace is added to the collection. A later one replaces it just if it has more pearls, or as many and more teeth. No other necklace changes at all.
+- A meal's first necklace is added to the collection. A later one replaces it just if it has every pearl that the kept one has, and either another pearl or more teeth. Pearls from different attempts aren't added together, and no other necklace changes at all.
+- Nothing that's done to a collection loses a meal's necklace or any of its pearls. That the page saves that same collection, and loads it again, is only tested.
 - The next meal in some waters is the first that has no necklace.
 
 The proofs are about calls that return, and stop at the rules' answers. Which words are built in, what the page does with those answers, and the browser's storage are only tested.

@@ -61,12 +61,6 @@ pub fn Collection.new() -> Collection { Collection {} }
 pub fn Collection.keep(edit self, souvenir: Souvenir) {
   claim @souvenirs.any(kept => kept.name == souvenir.name and kept.pearls() >= souvenir.pearls())
 
-  // Playing a meal again never leaves fewer necklaces, or a meal with fewer pearls.
-  claim @souvenirs.size >= old @souvenirs.size
-  claim every at, before in old @souvenirs {
-    @souvenirs[at].name == before.name and @souvenirs[at].pearls() >= before.pearls()
-  }
-
   // A meal's first necklace goes at the end, and a later one is never added beside it.
   claim if (old @souvenirs).any(kept => kept.name == souvenir.name) {
     @souvenirs.size == old @souvenirs.size
@@ -83,13 +77,21 @@ pub fn Collection.keep(edit self, souvenir: Souvenir) {
 
   at = @souvenirs.find_where(kept => kept.name == souvenir.name)
     else return @souvenirs.push(souvenir)
+  if loses_a_pearl(souvenir, @souvenirs[at]) { return }
   if merit(souvenir) > merit(@souvenirs[at]) { @souvenirs[at] = souvenir }
 }
 
-// More pearls make a necklace better, and so do more teeth if the pearls are equal.
+// A better necklace has every pearl that the other has, and either another pearl or more teeth.
 pub spec fn is_better(one: Souvenir, other: Souvenir) -> Bool {
-  one.pearls() > other.pearls()
-    or (one.pearls() == other.pearls() and one.necklace.size > other.necklace.size)
+  has_every_pearl =
+    (if other.has_all_gold { one.has_all_gold }) and (if other.is_unaided { one.is_unaided })
+  has_another_pearl =
+    (one.has_all_gold and not other.has_all_gold) or (one.is_unaided and not other.is_unaided)
+  has_every_pearl and (has_another_pearl or one.necklace.size > other.necklace.size)
+}
+
+fn loses_a_pearl(later: Souvenir, kept: Souvenir) -> Bool {
+  (kept.has_all_gold and not later.has_all_gold) or (kept.is_unaided and not later.is_unaided)
 }
 
 fn merit(souvenir: Souvenir) -> (Int, Int) { (souvenir.pearls(), souvenir.necklace.size) }
