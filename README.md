@@ -57,7 +57,7 @@ Nothing tests how the sounds sound.
 - **Stuck** means that no word fits the next snack. Then, or when a hint finds that the meal can't be finished, the page offers to go back to the last point from which the meal can be finished. A jaw that has words, but can't finish, isn't announced.
 - A snack takes an exact length, a tooth gives one letter to a word, and a word may be used again. An empty column stays a gap.
 - Undo and "Go back" are free, but they don't take back a hint. Playing a finished meal again starts clean.
-- A meal keeps one necklace.
+- A meal keeps one necklace. When the ending shows one that differs from it, in its teeth, pearls or words, it says that the earlier one stays.
 - Meals lists the next meal in each of the waters, and today's catch. Any other unfinished meal keeps its bites, and its address leads back to it.
 - The gold teeth are F, J, K, Q, V, W, X and Z.
 - There are about 15,000 words of three to six letters. The game keeps its own list, so it will lack some real ones.

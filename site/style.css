@@ -141,6 +141,7 @@ dialog button:not(.primary, .ghost, .plain) { color: inherit; background: #fffff
 .keepsake { display: grid; gap: 1.2rem; align-items: center }
 .keepsake .stack { --gap: 0.5rem }
 .keepsake .pearls { margin-bottom: 0.7rem }
+.keepsake .earlier { margin: 0 0 0.4rem; font-size: 0.92rem; line-height: 1.35; color: var(--gold) }
 .keepsake button { width: 100%; min-height: 2.6rem }
 
 .help ol { display: grid; gap: 0.5rem; padding-left: 1.3rem }

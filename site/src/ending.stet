@@ -15,6 +15,9 @@ pub view Ending() {
   <Dialog class="dark roomy" aria-label="Your necklace" on.close={sheets.close()}>
     <SheetHeading title="A necklace of {wording.teeth(souvenir.necklace.size)}"/>
     <Keepsake souvenir={souvenir}>
+      if saved.collection.has_another(souvenir) {
+        <p class="earlier">"Your earlier necklace stays in your collection."</p>
+      }
       if waters != :daily {
         next = saved.collection.next_in(waters)
         <button class="primary" autofocus on.click={session.open(next)}>

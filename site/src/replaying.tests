@@ -39,17 +39,21 @@ fn kept(tab: BrowserTab) -> Text {
   necklace
 }
 
+fn says_earlier_stays(tab: BrowserTab) -> Bool {
+  tab.is_visible("Your earlier necklace stays in your collection.")
+}
+
 test "a longer necklace with no hint doesn't take away the gold pearl" {
   set_time_limit(120s)
   tab = open_game()
   finish(tab, "lad lad wade deer", with_hint: true)
-  expect kept(tab) == "L W A D E: Shed the gold"
+  expect kept(tab) == "L W A D E: Shed the gold" and not says_earlier_stays(tab)
 
   finish_again(tab, "led led deer yard")
-  expect shown(tab) == "L D E R Y D: Take no hints"
+  expect shown(tab) == "L D E R Y D: Take no hints" and says_earlier_stays(tab)
   expect kept(tab) == "L W A D E: Shed the gold"
   tab.reload()
-  expect kept(tab) == "L W A D E: Shed the gold"
+  expect kept(tab) == "L W A D E: Shed the gold" and says_earlier_stays(tab)
 }
 
 test "a necklace with the gold, shorter or longer, doesn't take away the no-hints pearl" {
@@ -59,7 +63,7 @@ test "a necklace with the gold, shorter or longer, doesn't take away the no-hint
   tab = open_game()
   finish(tab, "led led deer yard")
   finish_again(tab, words, with_hint: true)
-  expect shown(tab) == "{teeth}: Shed the gold"
+  expect shown(tab) == "{teeth}: Shed the gold" and says_earlier_stays(tab)
   expect kept(tab) == "L D E R Y D: Take no hints"
 }
 
@@ -69,8 +73,9 @@ test "another pearl replaces a longer necklace, and then more teeth replace that
   finish(tab, "lad lad wade deer", with_hint: true)
   finish_again(tab, "led led deer yard")
   finish_again(tab, "lad lad deer were")
-  expect kept(tab) == "L D R W: Shed the gold, Take no hints"
+  expect kept(tab) == "L D R W: Shed the gold, Take no hints" and not says_earlier_stays(tab)
 
   finish_again(tab, "led dew deer lady")
   expect kept(tab) == "W D E E R L D Y: Shed the gold, Take no hints"
+    and not says_earlier_stays(tab)
 }

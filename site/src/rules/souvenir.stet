@@ -98,6 +98,11 @@ fn merit(souvenir: Souvenir) -> (Int, Int) { (souvenir.pearls(), souvenir.neckla
 
 pub fn Collection.has(self, name: MealName) -> Bool { @souvenirs.any(kept => kept.name == name) }
 
+// Whether this necklace's meal has a different one here.
+pub fn Collection.has_another(self, souvenir: Souvenir) -> Bool {
+  @souvenirs.any(kept => kept.name == souvenir.name and kept != souvenir)
+}
+
 // The first meal in these waters that hasn't been finished.
 pub fn Collection.next_in(self, waters: Waters) -> MealName {
   claim result.waters == waters and not @souvenirs.any(kept => kept.name == result)

@@ -38,6 +38,17 @@ test "of two necklaces with the same pearls, the longer is kept, or else the ear
   expect collection.souvenirs == [longer]
 }
 
+test "a necklace is the one that's kept only if its card is the same, words and all" {
+  first = finish("LAD LAD DRAW REED")
+  var collection = Collection()
+  collection.keep(Souvenir { ..first, name: MealName { waters: :reef, number: 1 } })
+  expect not collection.has_another(first)
+  collection.keep(first)
+  expect not collection.has_another(finish("LAD LAD DRAW REED"))
+  expect collection.has_another(Souvenir { ..first, words: ["LAD", "LAD", "DRAW", "DEER"] })
+  expect collection.has_another(finish("LAD LAD DRAW REED", with_hint: true))
+}
+
 test "the next meal is the first that has no necklace" {
   first = finish("LAD LAD DRAW REED")
   third = Souvenir { ..first, name: MealName { waters: :lagoon, number: 3 } }
