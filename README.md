@@ -45,7 +45,8 @@ The proofs are about calls that return, and stop at the rules' answers. Which wo
 - Every everyday word has its plural, unless a test lists it as having none, and about 250 irregular forms are known. The other words' forms were only looked through.
 - None of about 100 slurs and obscenities is a word, and nor are their plurals.
 - The dealt bites are everyday words, and each deeper water is harder for a careless player.
-- The canvas shows the rows as they are. Through a whole Abyss meal, tests read from its pixels the letter, dots and gold of every tooth in all five rows, the number on every snack in the line, and which spares are lit. The snacks' pictures, the necklace and the souvenir card are only spot-checked, and the frames in the middle of an animation aren't read.
+- The canvas shows the rows as they are. Through a whole Abyss meal, tests read from its pixels the letter, dots and gold of every tooth in all five rows, the number on every snack in the line, and which spares are lit. The snacks' pictures are only spot-checked, and the frames in the middle of an animation aren't read.
+- The necklace, on the shark and on the card, shows every fallen tooth, with its letter and its gold, in the order that they fell. Tests read the cord's pixels after each bite of an Abyss meal, and cards of 1 to 35 teeth. The card's pearls are spot-checked. Its title and words, and the small cards in Necklaces, aren't read.
 - Two tabs on one meal show the same bites and the same mark, whichever takes each step. If they save within a few milliseconds of each other, one save can be lost, and a browser that's killed can lose its last minute.
 - A necklace that the browser refuses to save is tried again with the next save. One that's missing comes back when its finished meal is opened.
 - A tooth is at least 32 pixels wide in 55 windows, from 320 by 280 up. A window that's too short scrolls.
@@ -68,10 +69,10 @@ Nothing tests how the sounds sound.
 | In site/src | What it has |
 |-|-|
 | rules/ | The rules and their claims, with no vars or views. Start at game.stet. draft.stet grows the rows, and model.tests is the plain solver |
-| rules/words/ | The word lists. A meal is dealt from its name, so changing everyday.txt or the dealer can change every meal, and the pinned meals in the tests then fail. Add new words to other.txt, which dealing doesn't use. Saved bites are kept only as far as they still fit |
+| rules/words/ | The word lists. A meal is dealt from its name, so changing everyday.txt or the dealer can change every meal, and the pinned meals in the tests then fail. Add new words to other.txt, which dealing doesn't use, and coarse ones to the list in words.tests. Saved bites are kept only as far as they still fit |
 | art/ | Everything that's drawn on a canvas |
 | session.stet, saved.stet, effects.stet | The meal being played, what's stored, and the running animations |
-| reading.tests | Reads letters and numbers from the canvas, for planning.tests. It needs DejaVu Sans as the system's font. With Liberation Sans it misreads, and two of those tests fail |
+| reading.tests | Reads letters and numbers from the canvas, for planning.tests and necklace.tests. It needs DejaVu Sans as the system's font, and misreads Liberation Sans |
 | The rest | The views, their wording and the sounds |
 
 It uses Stet's look, dialogs and icons. It leaves out widgets/shortcuts, since the keys here spell words and aren't a list of commands, and widgets/toasts, since a stuck jaw's notice has to stay until it's dealt with.

@@ -2,7 +2,7 @@
 // of those from the canvas. Abyss 24 has five rows, and a snack of every length.
 import test_tabs { BrowserTab, wait }
 import ./browsing { columns, labeled_jaw, open_game, type_keys }
-import ./reading { Alphabet, Canvas, DrawnTooth, closest, column_x }
+import ./reading { Alphabet, Canvas, DrawnTooth, closest, column_x, learn_front_row, open_large }
 import ./rules/helpers { jaw_of }
 import ./rules/meal { Meal }
 import ./rules/waters { MealName }
@@ -11,27 +11,8 @@ with test_tabs
 
 fn deep_meal() -> Meal { Meal(MealName { waters: :abyss, number: 24 }) }
 
-// The window is tall, so that the small letters have enough pixels to be told apart.
-fn open_large(address: Str) -> BrowserTab {
-  tab = open_game(address)
-  tab.set_frame_rate(1)
-  tab.resize(1700, 1300)
-  wait(1s)
-  tab
-}
-
 fn pick(tab: BrowserTab, picks: [Int]) {
   type_keys(tab, picks.map(column => "{column + 1}").join(""))
-}
-
-// Fonts differ between machines, so what a letter looks like is learned from the front teeth.
-fn learn_front_row(tab: BrowserTab, edit alphabet: Alphabet) {
-  canvas = Canvas(tab)
-  for column, teeth in labeled_jaw(tab).words().list() {
-    letter = Char(teeth[0])
-    if alphabet.has(letter) or canvas.tooth(column, 0) is not some(tooth) { continue }
-    alphabet[letter] = tooth.shape
-  }
 }
 
 type DrawnColumn = List<DrawnTooth?>

@@ -1,17 +1,46 @@
 // Reads teeth and numbers back from the canvas's pixels. The places are worked out by hand for a
 // jaw of seven columns, in the stage's units: 720 across, with 0 in the middle.
-import test_tabs { BoundingBox, BrowserTab, TestColor, css }
+import test_tabs { BrowserTab, TestColor, css, wait }
+import ./browsing { labeled_jaw, open_game }
 
-pub type Canvas { tab: BrowserTab, stage: BoundingBox }
+// The window is tall, so that the small letters have enough pixels to be told apart.
+pub fn open_large(address: Str) -> BrowserTab {
+  tab = open_game(address)
+  tab.set_frame_rate(1)
+  tab.resize(1700, 1300)
+  wait(1s)
+  tab
+}
+
+// A canvas, as it's seen from an origin that may have been moved, scaled and turned.
+pub type Canvas { tab: BrowserTab, target: Text, x: F64, y: F64, scale: F64, angle: F64 = 0.0 }
 
 pub fn Canvas.new(tab: BrowserTab) -> Canvas {
-  Canvas { tab, stage: tab.bounding_box(css("#stage")) }
+  stage = tab.bounding_box(css("#stage"))
+  (x, scale) = (stage.x + stage.width / 2.0, stage.width / 720.0)
+  Canvas { tab, target: css("#picture"), x, y: stage.y, scale }
+}
+
+// The open souvenir card is 800 units square, with 0 at its top left corner.
+pub fn card_canvas(tab: BrowserTab) -> Canvas {
+  target = css("#keepsake")
+  Canvas { tab, target, x: 0.0, y: 0.0, scale: tab.bounding_box(target).width / 800.0 }
+}
+
+// The same canvas, as it's seen from another origin. The angle is clockwise.
+pub fn Canvas.from(self, x: F64, y: F64, scale: F64 = 1.0, angle: F64 = 0.0) -> Canvas {
+  Canvas {
+    ..self,
+    x: @x + (x * @angle.cos() - y * @angle.sin()) * @scale,
+    y: @y + (x * @angle.sin() + y * @angle.cos()) * @scale,
+    scale: @scale * scale,
+    angle: @angle + angle,
+  }
 }
 
 pub fn Canvas.color(self, x: F64, y: F64) -> Text {
-  scale = @stage.width / 720.0
-  TestColor { r, g, b, .. } =
-    @tab.color_at(css("#picture"), @stage.x + (x + 360.0) * scale, @stage.y + y * scale)
+  point = @from(x, y)
+  TestColor { r, g, b, .. } = @tab.color_at(@target, point.x, point.y)
   "#{Int(r).hex(2)}{Int(g).hex(2)}{Int(b).hex(2)}"
 }
 
@@ -58,6 +87,26 @@ pub fn Canvas.tooth(self, column: Int, row: Int) -> DrawnTooth? {
     dots: places.count(offset => @color(x + offset * scale, y + 10.5 * scale) == "#14293d"),
     is_gold: crown == "#ffcf4a",
   }
+}
+
+// Fonts differ between machines, so what a letter looks like is learned from the front teeth.
+pub fn learn_front_row(tab: BrowserTab, edit alphabet: Alphabet) {
+  canvas = Canvas(tab)
+  for column, teeth in labeled_jaw(tab).words().list() {
+    letter = Char(teeth[0])
+    if alphabet.has(letter) or canvas.tooth(column, 0) is not some(tooth) { continue }
+    alphabet[letter] = tooth.shape
+  }
+}
+
+pub data DrawnBead { shape: Shape, is_gold: Bool }
+
+// The fallen tooth that hangs down from the origin. Its letter is turned by `letter_angle`.
+pub fn Canvas.bead(self, letter_angle: F64 = 0.0) -> DrawnBead? {
+  crown = @color(4.0, 68.0)
+  if crown is not "#fffaf0" | "#ffcf4a" { return none }
+  letter = @from(0.0, 30.0, angle: letter_angle)
+  DrawnBead { shape: letter.shape(0.0, 3.5, 30.0, 35.0, 6), is_gold: crown == "#ffcf4a" }
 }
 
 const drawn_digits = """
