@@ -55,14 +55,21 @@ The proofs are about calls that return, and stop at the rules' answers. Which wo
 Nothing tests how the sounds sound.
 
 ## What the brief left open
-- **Stuck** means that no word fits the next snack. Then, or when a hint finds that the meal can't be finished, the page offers to go back to the last point from which the meal can be finished. A jaw that has words, but can't finish, isn't announced.
+- **Stuck** means that no word fits the next snack. A jaw is **tight** if words fit, but no everyday word does. Both are announced at once, and play goes on from a tight one. Any other jaw that can't finish isn't announced.
 - A snack takes an exact length, a tooth gives one letter to a word, and a word may be used again. An empty column stays a gap.
-- Undo and "Go back" are free, but they don't take back a hint. Playing a finished meal again starts clean.
+- Undo, "Go back" and the trail are free, but they don't take back a hint. Playing a finished meal again starts clean, with no trail and no marks.
 - A meal keeps one necklace. When the ending shows one that differs from it, in its teeth, pearls or words, it says that the earlier one stays.
 - Meals lists the next meal in each of the waters, and today's catch. Any other unfinished meal keeps its bites, and its address leads back to it.
 - The gold teeth are F, J, K, Q, V, W, X and Z.
 - There are about 15,000 words of three to six letters. The game keeps its own list, so it will lack some real ones.
 - A word that could be taken for a slur or an obscenity is left off the list, even if it has a harmless meaning too. It's unknown like any other, and a saved meal that used one opens just before that bite. A necklace that was earned with one stays as it is, with the word on its card. Mild words, such as IDIOT and BUM, are accepted.
+
+## The trail, marks and going back
+- An attempt remembers every bite that was made from each jaw, even if it was taken back. Two jaws are the same if every column has the same teeth and wear. A save from before the trail has its bites as its trail.
+- **Tried here** lists the bites that were made from this jaw, latest first and once each. Pressing one spells it, and **Redo** makes the first. Pressing one of the **words so far** returns to just before it.
+- **Go back** is offered when the jaw is stuck, tight or marked, and no letter is picked. It lands at the latest earlier point from which everyday words alone can finish, and says so if no words can shed all the gold from there.
+- A jaw gets a **mark** when it's announced as stuck, when a hint says that no word can finish from it, or when "Go back" leaves it or passes over it. The mark is "dead end" if no built-in words can finish from it, and otherwise "needs a rarer word". Tried here and a word's preview show the mark of the jaw that the bite leads to.
+- A mark never lies. Only which jaws are marked is saved, and what a mark says is worked out again when it's shown. So it follows a change in the word lists, and a saved mark on a jaw that everyday words can finish isn't shown.
 
 ## The code
 
