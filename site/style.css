@@ -64,6 +64,9 @@ h1 { grid-area: title; font-size: 0.8rem; font-weight: 700; line-height: 1.3 }
   justify-content: space-between;
   margin: 0.3rem 0.4rem 0 0;
   font-size: min(0.8rem, 2.65vw);
+
+  /* The goals share a line, so each keeps its parts close, and the room goes between them. */
+  --pearl-gap: 0.35em;
 }
 
 .panel nav { grid-area: nav; display: flex; flex-wrap: nowrap; align-items: center; gap: 0 }
@@ -112,7 +115,7 @@ button.primary { color: var(--ink); background: var(--aqua); font-weight: 800 }
 }
 
 .pearls { display: grid; gap: 0.4rem; margin: 0; padding: 0; list-style: none }
-.pearl { display: flex; align-items: center; gap: 0.5rem; margin: 0 }
+.pearl { display: flex; align-items: center; gap: var(--pearl-gap, 0.5rem); margin: 0 }
 .pearl small { margin-left: auto; font-size: inherit; font-weight: 700; color: inherit }
 .pearl.missed { color: #8fa9b8 }
 .pearl.missed .goal { text-decoration: line-through }
@@ -187,7 +190,7 @@ dialog button:not(.primary, .ghost, .plain) { color: inherit; background: #fffff
     min-height: 22rem;
   }
 
-  .panel > .pearls { display: grid; justify-content: stretch; gap: 0; font-size: 0.8rem }
+  .panel > .pearls { display: grid; justify-content: stretch; gap: 0; font-size: 0.8rem; --pearl-gap: 0.5rem }
   .controls { align-content: start }
   .controls p { min-height: 3lh }
 }
@@ -221,7 +224,7 @@ dialog button:not(.primary, .ghost, .plain) { color: inherit; background: #fffff
   header.panel { grid-template: "title" "meal" "pearls" "nav" / minmax(0, 1fr) }
   h1 { font-size: clamp(1.1rem, 2.1vw, 1.7rem); font-weight: 800; line-height: 1.1 }
   .panel > h2 { font-size: 1.15rem }
-  .panel > .pearls { display: grid; justify-content: stretch; margin: 0; font-size: 0.92rem }
+  .panel > .pearls { display: grid; justify-content: stretch; margin: 0; font-size: 0.92rem; --pearl-gap: 0.5rem }
   .panel nav { display: grid; margin-inline: -0.5rem; padding-top: 0.5rem; border-top: 1px solid #ffffff22 }
   .panel nav button { justify-content: start }
   .panel nav span { position: static; clip-path: none; width: auto }

@@ -228,3 +228,23 @@ test "a hint says so when some gold can no longer be shed" {
   tab.click("Hint")
   expect status(tab)[1].ends_with(". Some gold is out of reach now.")
 }
+
+test "on a phone, each count in the header is much nearer its own goal than the next" {
+  set_time_limit(120s)
+  tab = open_game("/?meal=abyss-1")
+  eat(tab, "lift field lit judge debt wagon gain kid admit unlock")
+  expect tab.texts(css("header .pearl small")) == ["10/10", "4/4"]
+  for width in [320, 360, 412, 700] {
+    tab.resize(width, 900)
+    pearls = tab.bounding_boxes(css("header .pearl"))
+    goals = tab.bounding_boxes(css("header .pearl .goal"))
+    for at, count in tab.bounding_boxes(css("header .pearl small")) {
+      from_own = count.x - (goals[at].x + goals[at].width)
+      to_next = pearls[at + 1].x - (count.x + count.width)
+      expect 0.0 < 3.0 * from_own <= to_next
+    }
+
+    // No goal has had to wrap.
+    expect goals.all(goal => goal.height < 24.0) and not tab.overflows_horizontally(css(".panel"))
+  }
+}
