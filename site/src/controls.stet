@@ -7,7 +7,8 @@ import ./wording
 
 pub view Controls() {
   live detail = wording.detail(session.game, session.standing)
-  live lesson = if saved.collection.souvenirs.is_empty() and session.standing == :playing {
+  live is_at_ease = session.standing == :playing and not session.is_jaw_tight
+  live lesson = if saved.collection.souvenirs.is_empty() and @is_at_ease {
     wording.lesson(session.play.bites.size)
   } else {
     none

@@ -4,7 +4,7 @@ import ./effects
 import ./rules/advice { advise, last_hope, letters_to_reveal }
 import ./rules/attempts { attempt_of }
 import ./rules/play { Play }
-import ./rules/standing { standing_of }
+import ./rules/standing { is_tight, standing_of }
 import ./rules/waters { MealName, read_slug }
 import ./saved
 import ./sheets
@@ -26,6 +26,7 @@ var knows_it_is_hopeless = false
 // The game is named here so that listing its bites isn't repeated for each letter that's picked.
 pub live game = @play.game
 pub live standing = standing_of(@game)
+pub live is_jaw_tight = is_tight(@game)
 
 // How many bites to keep, when the player needs to go back.
 pub live way_back: Int? = if @standing == :stuck or @knows_it_is_hopeless {

@@ -2,7 +2,7 @@
 import json
 import random
 import test_tabs { BrowserTab, css, open_blank_tab }
-import ./browsing { labeled_jaw, status, tooth, type_keys }
+import ./browsing { eat, labeled_jaw, open_game, status, tooth, type_keys }
 import ./rules/attempts { Attempt, Attempts }
 import ./rules/helpers { jaw_of }
 import ./rules/meal { Meal }
@@ -100,4 +100,15 @@ test "the announcement replaces a hint or a refusal, and goes when another meal 
   tab.click("Meals")
   tab.click("Abyss 1")
   expect looks_stuck(tab) == [true, true, true]
+}
+
+test "a tight jaw is announced at once, even in place of a newcomer's lesson, and play goes on" {
+  tab = open_game("/?meal=abyss-93")
+  eat(tab, "pint")
+
+  // They're NICKS, RICKS, RINKS, WICKS and WINKS.
+  notice = "No everyday word fits, but 5 others do. Try plurals and endings."
+  expect status(tab)[1] == notice and looks_stuck(tab) == [false, false, false]
+  eat(tab, "winks")
+  expect tab.texts(css(".eaten li")) == ["PINT", "WINKS"]
 }

@@ -7,7 +7,7 @@ with test_tabs
 test "a jaw that can spell SAFES isn't stuck" {
   tab = open_game("/?meal=reef-54")
   eat(tab, "van main vain elf beam")
-  expect status(tab)[1] == "The front teeth can spell 1 word of that length."
+  expect status(tab)[1] == "No everyday word fits, but 1 other does. Try plurals and endings."
   expect tab.count(css(".controls.stuck")) == 0
   eat(tab, "safes")
   tab.click("See your necklace")

@@ -3,7 +3,7 @@ import ./rules/forecast { Forecast, forecast_of }
 import ./rules/game { Game, Refusal }
 import ./rules/play { Play, Slip }
 import ./rules/souvenir { Collection, Souvenir }
-import ./rules/standing { Standing, fitting_words }
+import ./rules/standing { Standing, fitting_words, is_tight }
 import ./rules/teeth { Letter, Tooth, is_gold }
 import ./rules/waters { Waters }
 
@@ -25,7 +25,13 @@ pub fn detail(game: Game, standing: Standing) -> Text {
     return "The front teeth spell no {snack.length}-letter word for the {snack.name}."
   }
 
-  "The front teeth can spell {fitting_words(game).size.with_noun("word", "words")} of that length."
+  count = fitting_words(game).size
+  if is_tight(game) {
+    others = count.with_noun("other does", "others do")
+    return "No everyday word fits, but {others}. Try plurals and endings."
+  }
+
+  "The front teeth can spell {count.with_noun("word", "words")} of that length."
 }
 
 // What biting with the word that's spelled would do to the jaw, if it's a word.

@@ -1,5 +1,6 @@
-// Lists every bite that a jaw can make, which tells whether it's stuck.
+// Lists every bite that a jaw can make, which tells whether it's stuck or tight.
 import ./game { Game, Picks, is_bite }
+import ./words { is_everyday }
 
 pub type Standing = playing | stuck | finished
 
@@ -9,6 +10,20 @@ pub fn standing_of(game: Game) -> Standing {
 
   if game.is_finished() { return :finished }
   if all_bites(game).is_empty() { :stuck } else { :playing }
+}
+
+pub spec fn is_everyday_bite(game: Game, picks: [Int]) -> Bool {
+  is_bite(game, picks) and is_everyday(game.spelling(picks))
+}
+
+// Words fit the next snack, but no everyday word does. Play goes on, as the jaw isn't stuck.
+pub fn is_tight(game: Game) -> Bool {
+  claim result
+    == ((any picks: List<Int> { is_bite(game, picks) })
+      and not (any picks: List<Int> { is_everyday_bite(game, picks) }))
+
+  bites = all_bites(game)
+  not bites.is_empty() and not bites.any(picks => is_everyday(game.spelling(picks)))
 }
 
 // The different words that would bite the next snack.

@@ -26,3 +26,10 @@ test "a jaw whose only word is an ordinary one isn't stuck" {
   expect standing_of(game_of("L1 O1 S1 S1 E1 S1", [:puffer])) == :playing
   expect standing_of(game_of("N1 A1 K1 E1 D1", [:squid])) == :playing
 }
+
+test "a jaw is tight just if it has words, and none is an everyday one" {
+  expect is_tight(game_of("C1 W1 M1", [:cod]))
+  expect standing_of(game_of("C1 W1 M1", [:cod])) == :playing
+  expect not is_tight(game_of("C1 W1 M1 O1", [:cod]))
+  expect not is_tight(game_of("C1 W1 X1", [:cod])) and not is_tight(game_of("C1 W1 M1", []))
+}

@@ -9,6 +9,7 @@ pub const everyday_words: List<Text> = read_words(everyday_file)
 // These are accepted too. They're plurals, other endings and rarer words.
 pub const other_words: List<Text> = read_words(other_file)
 
+const everyday_set: Set<Text> = Set.of(everyday_words)
 const all_words: Set<Text> = Set.of(everyday_words + other_words)
 
 fn read_words(file: [u8]) -> List<Text> {
@@ -16,3 +17,5 @@ fn read_words(file: [u8]) -> List<Text> {
 }
 
 pub fn is_word(letters: [u8]) -> Bool { all_words.has(letters.utf8_lossy()) }
+
+pub fn is_everyday(letters: [u8]) -> Bool { everyday_set.has(letters.utf8_lossy()) }

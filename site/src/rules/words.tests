@@ -5,6 +5,9 @@ expect ["MALE", "MALES", "BEINGS", "THREES", "RASHES", "WOWED", "GAY", "AGEING"]
   w => is_word(w)
 )
 
+expect ["COD", "BITE", "SHARK"].all(w => is_everyday(w))
+expect not ["", "BITES", "EYED", "SHRK"].any(w => is_everyday(w))
+
 // Those of these words that the shark would refuse.
 fn unknown(words: Str) -> List<Text> { read_words(words).filter(word => not is_word(word)) }
 
