@@ -46,8 +46,8 @@ pub view Controls() {
 view MainButton() {
   if session.standing == :finished {
     <button class="primary" on.click={sheets.show(:ending)}>"See your necklace"</button>
-  } else if session.way_back is some(kept) and session.play.picks.is_empty() {
-    <button class="primary" on.click={session.rewind_to(kept)}>
+  } else if session.way_back is some(kept) {
+    <button class="primary" on.click={session.go_back()}>
       "Go back {(session.play.bites.size - kept).with_noun("bite", "bites")}"
     </button>
   } else {

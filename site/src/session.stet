@@ -1,7 +1,7 @@
 // The meal that's being played, and all that a player can do to it.
 import router
 import ./effects
-import ./rules/advice { advise, last_hope, letters_to_reveal }
+import ./rules/advice { advise, is_gold_out_of_reach, last_hope, letters_to_reveal }
 import ./rules/attempts { attempt_of }
 import ./rules/play { Play }
 import ./rules/standing { is_tight, standing_of }
@@ -28,8 +28,10 @@ pub live game = @play.game
 pub live standing = standing_of(@game)
 pub live is_jaw_tight = is_tight(@game)
 
+live needs_a_way_out = @standing == :stuck or @is_jaw_tight or @knows_it_is_hopeless
+
 // How many bites to keep, when the player needs to go back.
-pub live way_back: Int? = if @standing == :stuck or @knows_it_is_hopeless {
+pub live way_back: Int? = if @needs_a_way_out and @play.picks.is_empty() {
   last_hope(@play)
 } else {
   none
@@ -93,6 +95,11 @@ pub fn rewind_to(bite_count: Int) {
   @play.rewind_to(bite_count)
   start_afresh()
   saved.keep_progress(@play)
+}
+
+pub fn go_back() {
+  rewind_to(@way_back else return)
+  if is_gold_out_of_reach(@play) { @remark = wording.gold_out_of_reach }
 }
 
 // Goes on with a meal from where it was left.

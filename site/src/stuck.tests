@@ -9,6 +9,7 @@ import ./rules/meal { Meal }
 import ./rules/model { Solver }
 import ./rules/play { Play }
 import ./rules/waters { MealName, Waters }
+import ./rules/words { everyday_words }
 
 with test_tabs
 
@@ -44,7 +45,7 @@ fn looks_stuck(tab: BrowserTab) -> List<Bool> {
   [status(tab)[0] == "Stuck jaw!", tab.count(css(".controls.stuck")) == 1, tab.is_disabled("Hint")]
 }
 
-test "a stuck jaw is announced with its bite, and Go back stops at the last hope" {
+test "a stuck jaw is announced with its bite, and Go back stops where everyday words can finish" {
   (waters, bite_counts): (Waters, List<Int>) = each(
     (:lagoon, [3]),
     (:reef, [4, 5]),
@@ -74,7 +75,7 @@ test "a stuck jaw is announced with its bite, and Go back stops at the last hope
   tab.reload()
   expect status(tab) == notice
 
-  var solver = Solver(), kept = play.bites.size
+  var solver = Solver(words: everyday_words), kept = play.bites.size
   while not solver.outlook(play.game_after(kept)).can_finish() { kept -= 1 }
   tab.click("Go back {(play.bites.size - kept).with_noun("bite", "bites")}")
   expect labeled_jaw(tab) == jaw_of(play.game_after(kept))
@@ -111,4 +112,34 @@ test "a tight jaw is announced at once, even in place of a newcomer's lesson, an
   expect status(tab)[1] == notice and looks_stuck(tab) == [false, false, false]
   eat(tab, "winks")
   expect tab.texts(css(".eaten li")) == ["PINT", "WINKS"]
+}
+
+test "Go back passes over a jaw that only a rare word can finish" {
+  tab = open_game()
+  eat(tab, "raw led lady")
+  expect status(tab)[0] == "Stuck jaw!"
+  tab.click("Go back 2 bites")
+  expect tab.name_of(css("#picture")).ends_with("Teeth on its necklace: R W.")
+  expect status(tab)[1].starts_with("A tooth with no dots drops")
+}
+
+test "a tight jaw offers Go back, until a letter is picked" {
+  tab = open_game()
+  eat(tab, "raw led lead")
+  tab.reload()
+  expect status(tab)[1] == "No everyday word fits, but 1 other does. Try plurals and endings."
+  expect tab.texts(css(".moves .primary")) == ["Go back 2 bites"]
+  type_keys(tab, "e")
+  expect tab.texts(css(".moves .primary")) == ["Bite E"]
+  tab.press("backspace")
+  tab.click("Go back 2 bites")
+  expect tab.texts(css(".eaten li")) == ["RAW"]
+}
+
+test "Go back says so if some gold is out of reach where it lands, and takes no hint" {
+  tab = open_game("/?meal=lagoon-3")
+  eat(tab, "yet say seat")
+  tab.click("Go back 1 bite")
+  expect status(tab)[1] == "Some gold is out of reach from here."
+  expect tab.texts(css(".pearl"))[2] == "To do: Take no hints"
 }

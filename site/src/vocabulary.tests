@@ -38,7 +38,9 @@ test "a hint goes back sooner than offer a coarse word" {
   expect status(tab)[0].starts_with("Bite the")
   tab.click("Hint")
   expect status(tab)[1] == "There are words to spell, but none that can finish this meal."
-  expect tab.is_visible("Go back 1 bite")
+
+  // Everyday words can't finish after LAW.
+  expect tab.is_visible("Go back 3 bites")
 }
 
 fn open_saved(name: Str, bites: Str, souvenirs: Str = "") -> BrowserTab {

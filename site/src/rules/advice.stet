@@ -1,12 +1,12 @@
 // Help for a player who asks for it, or whose jaw is stuck.
 import ./game { Game, Picks, is_bite }
 import ./play { Play }
-import ./route { Goal, Route, find_route, reaches }
+import ./route { Goal, Route, can_finish_with_everyday_words, find_route, is_given_up, reaches }
 
 pub type Advice =
   // The first bite of a route that finishes the meal.
   | bite(picks: Picks, sheds_all_gold: Bool)
-  // The meal can't be finished from here. It could be after the first `kept` bites.
+  // The meal can't be finished from here. Everyday words could after the first `kept` bites.
   | go_back(kept: Int)
 
 pub fn advise(play: Play) -> Advice {
@@ -27,18 +27,14 @@ pub fn advise(play: Play) -> Advice {
   }
 
   // It gives up on the gold, or on the meal, only after a search with every built-in word.
-  claim if result is :bite(_, false) { is_given_up(play.game, :finish_with_all_gold) }
+  claim if result is :bite(_, false) { is_given_up(play.game, :finish_with_all_gold, :whole) }
   claim if result is :go_back(kept) {
-    is_given_up(play.game, :finish) and 0 <= kept < play.bites.size and kept == last_hope(play)
+    is_given_up(play.game, :finish, :whole)
+      and 0 <= kept < play.bites.size
+      and kept == last_hope(play)
   }
 
-  // The dealt route is at hand, and searching from the start would take the longest.
-  if play.meal.route.starts_with(play.bites) {
-    rest = play.meal.route[play.bites.size..]
-    if not reaches(play.game, rest, :finish_with_all_gold) { panic("the dealt route was lost") }
-    return :bite(rest[0], true)
-  }
-
+  if rest_of_dealt_route(play) is some(rest) { return :bite(rest[0], true) }
   finish = plainest_route(play.game, :finish) else return :go_back(last_hope(play))
   if plainest_route(play.game, :finish_with_all_gold) is some(route) {
     return :bite(route[0], true)
@@ -47,25 +43,43 @@ pub fn advise(play: Play) -> Advice {
   :bite(finish[0], false)
 }
 
+// The dealt route is at hand, and searching from the start would take the longest.
+fn rest_of_dealt_route(play: Play) -> Route? {
+  if not play.meal.route.starts_with(play.bites) { return none }
+  rest: Route = play.meal.route[play.bites.size..]
+  if not reaches(play.game, rest, :finish_with_all_gold) { panic("the dealt route was lost") }
+  rest
+}
+
 fn plainest_route(game: Game, goal: Goal) -> Route? {
   find_route(game, goal, :everyday) else find_route(game, goal, :whole)
 }
 
-// The search finds no route. That it never misses one is only tested.
-pub spec fn is_given_up(game: Game, goal: Goal) -> Bool { find_route(game, goal, :whole) is none }
-
-// The most bites that can be kept, with the meal still possible to finish.
+// The most bites that can be kept, short of them all, for everyday words to finish the meal.
 pub fn last_hope(play: Play) -> Int {
   claim 0 <= result < max(play.bites.size, 1)
-  claim result == 0 or any route: Route { reaches(play.game_after(result), route, :finish) }
-  claim every later in result + 1..play.bites.size { is_given_up(play.game_after(later), :finish) }
-
-  for kept in reverse 1..play.bites.size {
-    if plainest_route(play.game_after(kept), :finish) is not none { return kept }
+  claim can_finish_with_everyday_words(play.game_after(result))
+  claim every later in result + 1..play.bites.size {
+    is_given_up(play.game_after(later), :finish, :everyday)
   }
 
-  // Every meal can be finished from its start, as Meal claims.
+  for kept in reverse 1..play.bites.size {
+    if find_route(play.game_after(kept), :finish, :everyday) is not none { return kept }
+  }
+
+  // Everyday words can finish every meal from its start, as Meal claims.
   0
+}
+
+// Whether no built-in words can shed all the gold and finish the meal.
+pub fn is_gold_out_of_reach(play: Play) -> Bool {
+  claim if result {
+    is_given_up(play.game, :finish_with_all_gold, :whole)
+  } else {
+    any route: Route { reaches(play.game, route, :finish_with_all_gold) }
+  }
+
+  rest_of_dealt_route(play) is none and plainest_route(play.game, :finish_with_all_gold) is none
 }
 
 // A hint gives one more letter of a word than the player has right already.

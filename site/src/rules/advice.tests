@@ -2,7 +2,7 @@ import random
 import ./helpers { first_lagoon }
 import ./meal { Meal }
 import ./model { Outlook, Solver, after_bite }
-import ./standing { all_bites, standing_of }
+import ./standing { all_bites, is_tight, standing_of }
 import ./waters { MealName, Waters }
 import ./words { everyday_words }
 
@@ -23,7 +23,7 @@ test "after any careless start, following the advice finishes the meal as it say
 
   if advise(play) is :go_back(kept) {
     // It goes back no further than it has to.
-    expect find_route(play.game_after(kept + 1), :finish, :whole) is none
+    expect find_route(play.game_after(kept + 1), :finish, :everyday) is none
     play.rewind_to(kept)
   }
 
@@ -44,6 +44,17 @@ fn check_help(play: Play, edit solver: Solver, edit everyday_solver: Solver) {
   expect (find_route(play.game, :finish_with_all_gold, :whole) is not none)
     == (outlook == :finish_with_all_gold)
 
+  expect is_gold_out_of_reach(play) == (outlook != :finish_with_all_gold)
+
+  everyday_outlook = everyday_solver.outlook(play.game)
+  expect is_tight(play.game) == (everyday_outlook == :stuck and outlook != :stuck)
+  expect (find_route(play.game, :finish, :everyday) is not none) == everyday_outlook.can_finish()
+  if not play.bites.is_empty() {
+    var latest = play.bites.size - 1
+    while not everyday_solver.outlook(play.game_after(latest)).can_finish() { latest -= 1 }
+    expect last_hope(play) == latest
+  }
+
   match advise(play) {
     :bite(picks, sheds_all_gold) => {
       promised: Outlook = if sheds_all_gold { :finish_with_all_gold } else { :finish }
@@ -51,16 +62,12 @@ fn check_help(play: Play, edit solver: Solver, edit everyday_solver: Solver) {
       expect outlook == promised and solver.outlook(next) == promised
 
       // A rare word is only suggested where everyday ones can't do as well.
-      if everyday_solver.outlook(play.game) == promised {
+      if everyday_outlook == promised {
         expect everyday_words.has(play.game.spelling(picks).utf8_lossy())
         expect everyday_solver.outlook(next) == promised
       }
     }
-    :go_back(kept) => {
-      expect not outlook.can_finish() and kept == last_hope(play)
-      expect solver.outlook(play.game_after(kept)).can_finish()
-      expect not solver.outlook(play.game_after(kept + 1)).can_finish()
-    }
+    :go_back(kept) => expect not outlook.can_finish() and kept == last_hope(play)
   }
 }
 

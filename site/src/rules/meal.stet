@@ -2,7 +2,7 @@
 import random { Rng }
 import ./draft { Draft, draft_meal }
 import ./game { Game }
-import ./route { Route, reaches }
+import ./route { Route, is_everyday_route, reaches }
 import ./sketch { Sketch }
 import ./waters { MealName, Waters }
 
@@ -16,6 +16,7 @@ pub type Meal {
   pub readonly route: Route,
 }
   claim reaches(@start, @route, :finish_with_all_gold)
+  claim is_everyday_route(@start, @route)
 
 pub fn Meal.new(name: MealName) -> Meal {
   claim result.name == name
@@ -25,6 +26,7 @@ pub fn Meal.new(name: MealName) -> Meal {
     panic("a draft's own bites don't finish it")
   }
 
+  if not is_everyday_route(best.start, best.route) { panic("a draft needs a rare word") }
   Meal { name, start: best.start, route: best.route }
 }
 

@@ -2,6 +2,7 @@
 import ./anagrams { Vocabulary }
 import ./game { Game, Picks, is_bite }
 import ./sketch { Sketch }
+import ./words { is_everyday }
 
 pub type Route = List<Picks>
 
@@ -25,13 +26,41 @@ pub fn reaches(start: Game, route: [Picks], goal: Goal) -> Bool {
   end.is_finished() and (goal == :finish or end.gold_left() == 0)
 }
 
+// Whether the rules accept all of these bites, and each spells an everyday word.
+pub fn is_everyday_route(start: Game, route: [Picks]) -> Bool {
+  var game = copy start
+  for picks in route {
+    before = copy game
+    game.bite(picks) catch _ { return false }
+    if not is_everyday(before.spelling(picks)) { return false }
+  }
+
+  true
+}
+
+pub spec fn can_finish_with_everyday_words(game: Game) -> Bool {
+  any route: Route {
+    reaches(game, route, :finish) and is_everyday_route(game, route)
+  }
+}
+
+// The search finds no route. That it never misses one is only tested.
+pub spec fn is_given_up(game: Game, goal: Goal, vocabulary: Vocabulary) -> Bool {
+  find_route(game, goal, vocabulary) is none
+}
+
 // The search works on a sketch of the game for speed, so its answer is replayed by the real rules.
 pub fn find_route(game: Game, goal: Goal, vocabulary: Vocabulary) -> Route? {
   claim if result is some(route) { reaches(game, route, goal) }
+  claim if result is some(route) and vocabulary == :everyday { is_everyday_route(game, route) }
 
   var sketch = Sketch(game, vocabulary), dead_ends = Set<Int>()
   route = try search(edit sketch, goal, edit dead_ends)
   if not reaches(game, route, goal) { panic("the search and the rules disagree") }
+  if vocabulary == :everyday and not is_everyday_route(game, route) {
+    panic("the search used a rare word")
+  }
+
   route
 }
 

@@ -21,6 +21,14 @@ test "a rare word is only used if the vocabulary has it" {
   expect find_route(game_of("C1 W1 M1", [:cod]), :finish, :whole) == [[0, 1, 2]]
 }
 
+test "a route is everyday just if each of its bites is accepted, and is an everyday word" {
+  game = game_of("C2 W2 M2 O2", [:cod, :cod])
+  (cow, cwm) = ([0, 3, 1], [0, 1, 2])
+  expect is_everyday_route(game, [cow, cow])
+  expect not is_everyday_route(game, [cow, cwm]) and not is_everyday_route(game, [cwm, cow])
+  expect not is_everyday_route(game, [cow, cow, cow])
+}
+
 expect follow(game_of("C1 A1 T1", [:cod, :cod]), [[0, 1, 2], [0, 1, 2]]) is none
 expect not reaches(game_of("C2 A2 T2", [:cod, :cod]), [[0, 1, 2]], :finish)
 
