@@ -85,7 +85,7 @@ h1 { grid-area: title; font-size: 0.8rem; font-weight: 700; line-height: 1.3 }
 .controls.stuck { background: #6d1330 }
 .controls.stuck p { color: #ffe3ea }
 
-.moves { display: grid; grid-template-columns: minmax(0, 1fr) repeat(3, 3.2rem); gap: 0.4rem }
+.moves { display: grid; grid-template-columns: minmax(0, 1fr) repeat(4, 2.75rem); gap: 0.3rem }
 .moves button { min-height: 3.1rem; padding: 0.2rem; touch-action: manipulation }
 
 .moves button:not(.primary) {
@@ -218,7 +218,7 @@ dialog button:not(.primary, .ghost, .plain) { color: inherit; background: #fffff
     background: #08233ae0;
   }
 
-  .moves { grid-template-columns: repeat(3, minmax(0, 1fr)) }
+  .moves { grid-template-columns: repeat(4, minmax(0, 1fr)) }
   .moves .primary { grid-column: 1 / -1; font-size: 1.15rem }
   .eaten { display: flex }
   header.panel { grid-template: "title" "meal" "pearls" "nav" / minmax(0, 1fr) }

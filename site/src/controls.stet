@@ -31,6 +31,9 @@ pub view Controls() {
       <button disabled={session.play.bites.is_empty()} on.click={session.undo()}>
         <Icon name={icons.undo_2}/>"Undo"
       </button>
+      <button disabled={session.tried.is_empty()} on.click={session.redo()}>
+        <Icon name={icons.redo_2}/>"Redo"
+      </button>
       <button disabled={session.standing != :playing} on.click={session.hint()}>
         <Icon name={icons.lightbulb}/>"Hint"
       </button>

@@ -61,7 +61,7 @@ view ReplayButton(name: MealName) {
   live play = saved.attempts.play_again(name)
 
   <button on.click={session.replay(name)}>
-    if @play.bites.is_empty() and not @play.is_hinted {
+    if @play.trail.is_empty() and not @play.is_hinted {
       "Play this again"
     } else {
       "Go on with this meal"

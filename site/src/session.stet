@@ -23,8 +23,11 @@ pub var remark: Text? = none
 // A hint has told the player that the meal can't be finished from here.
 var knows_it_is_hopeless = false
 
-// The game is named here so that listing its bites isn't repeated for each letter that's picked.
+// The game and the trail are named here so that what follows from them isn't worked out again for
+// each letter that's picked.
 pub live game = @play.game
+live trail = @play.trail
+pub live tried = @trail.tried_at(@game)
 pub live standing = standing_of(@game)
 pub live is_jaw_tight = is_tight(@game)
 
@@ -79,6 +82,16 @@ pub fn bite() {
     sound.fanfare()
     sheets.show_soon(:ending)
   }
+}
+
+pub fn redo() {
+  spell_again(copy (@tried.first() else return))
+  bite()
+}
+
+pub fn spell_again(picks: [Int]) {
+  @remark = none
+  @play.spell(picks) catch _ { panic("what was tried here is always a bite") }
 }
 
 fn refuse(reason: Str) {

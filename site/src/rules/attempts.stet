@@ -1,13 +1,14 @@
-// How far each meal has got. Only the bites are saved, and they go through the rules again when
-// they're loaded, so nothing that's in storage can make an impossible jaw.
+// How far each meal has got. No jaw is saved. The bites go through the rules again when they're
+// loaded, so nothing that's in storage can make an impossible jaw.
 import json { Json }
 import ./game { is_bite }
 import ./meal { Meal }
 import ./play { Play }
 import ./route { Route }
+import ./trail { Trail }
 import ./waters { MealName }
 
-pub data Attempt { name: MealName, bites: Route, is_hinted: Bool }
+pub data Attempt { name: MealName, bites: Route, is_hinted: Bool, trail: Trail = Trail() }
 pub Attempt is Json
 
 // The one that was played most recently is last.
@@ -16,9 +17,9 @@ pub Attempts is Json
 
 pub fn attempt_of(play: Play) -> Attempt {
   claim result.name == play.meal.name and result.bites == play.bites
-  claim result.is_hinted == play.is_hinted
+  claim result.is_hinted == play.is_hinted and result.trail == play.trail
 
-  Attempt { name: play.meal.name, bites: play.bites, is_hinted: play.is_hinted }
+  Attempt { name: play.meal.name, bites: play.bites, is_hinted: play.is_hinted, trail: play.trail }
 }
 
 pub fn Attempts.record(edit self, attempt: Attempt) {
@@ -53,8 +54,10 @@ spec fn is_resumed(attempts: Attempts, play: Play) -> Bool {
 pub fn Attempts.resume(self, name: MealName) -> Play {
   claim result.meal.name == name and is_resumed(self, result)
 
-  var play = Play(Meal(name))
-  attempt = @at(name) else return play
+  attempt = @at(name) else return Play(Meal(name))
+
+  // Making the bites again gives an older save its trail. A newer one's has them first already.
+  var play = Play(Meal(name), trail: copy attempt.trail)
   if attempt.is_hinted { play.note_hint() }
   for at, picks in attempt.bites {
     invariant play.bites == attempt.bites[..at]
@@ -71,7 +74,7 @@ pub fn Attempts.resume(self, name: MealName) -> Play {
 pub fn Attempts.play_again(self, name: MealName) -> Play {
   claim result.meal.name == name
   claim if @resume(name).game.is_finished() {
-    result.bites.is_empty() and not result.is_hinted
+    result.bites.is_empty() and not result.is_hinted and result.trail.is_empty()
   } else {
     is_resumed(self, result)
   }

@@ -73,3 +73,11 @@ test "in any waters, a meal comes back from JSON just as it was left" (
 
   expect json.decode<Attempts>(json.encode(attempts)).resume(name) == play
 }
+
+test "a save from before the trail has the bites that stand as its trail" {
+  saved = `{"all":[{"name":{"waters":"lagoon","number":1},"is_hinted":false,`
+    + `"bites":[[4,1,3],[2,3,0],[9,9,9]]}]}`
+  var play = first_lagoon()
+  for word in ["RAW", "LED"] { say(edit play, word) }
+  expect json.decode<Attempts>(saved).resume(play.meal.name) == play
+}

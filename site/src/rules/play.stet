@@ -1,32 +1,35 @@
-// One attempt at a meal: the bites so far, and the word that's being spelled.
+// One attempt at a meal: the bites that stand, its trail, and the word that's being spelled.
 import ./game { Game, Picks, Refusal, is_bite }
 import ./meal { Meal }
 import ./route { Route, follow }
+import ./trail { Trail }
 
 pub type Play {
   pub readonly meal: Meal,
   pub readonly bites: Route,
   pub readonly game: Game,
   pub readonly picks: Picks,
-  // Taking bites back doesn't clear this.
+  // Taking bites back doesn't clear these.
+  pub readonly trail: Trail,
   pub readonly is_hinted: Bool = false,
 }
   // However bites are made and taken back, the jaw is what the rules make of those that stand.
   claim if follow(@meal.start, @bites) returns replayed { replayed == some(@game) }
   claim @picks.all(column => @game.has_tooth(column))
 
-pub fn Play.new(take meal: Meal) -> Play {
-  claim result.meal == meal and result.game == meal.start
+pub fn Play.new(take meal: Meal, take trail: Trail = Trail()) -> Play {
+  claim result.meal == meal and result.game == meal.start and result.trail == trail
   claim result.bites.is_empty() and result.picks.is_empty() and not result.is_hinted
 
-  Play { game: meal.start, meal, bites: [], picks: [] }
+  Play { game: meal.start, meal, bites: [], picks: [], trail }
 }
 
-// Spelling a word wears no tooth, eats no snack and takes back no hint.
+// Spelling a word wears no tooth, eats no snack, leaves no trail and takes back no hint.
 pub spec fn differs_only_in_word(before: Play, after: Play) -> Bool {
   after.meal == before.meal
     and after.bites == before.bites
     and after.game == before.game
+    and after.trail == before.trail
     and after.is_hinted == before.is_hinted
 }
 
@@ -116,14 +119,19 @@ pub fn Play.bite(edit self) {
   claim if succeeds { @bites == old @bites + [old @picks] } else { identical(self, old self) }
   claim @meal == old @meal and @is_hinted == old @is_hinted
 
+  // Redo would make this bite again from the jaw that it was made from.
+  claim if succeeds { @trail.tried_at(old @game).first() == old @picks }
+
+  before = copy @game
   @game.bite(@picks)
+  @trail.note_bite(before, @picks)
   @bites.push(replace(edit @picks, []))
 }
 
 // Takes back every bite after the first `kept`.
 pub fn Play.rewind_to(edit self, kept: Int) {
   require 0 <= kept <= @bites.size
-  claim @bites == old @bites[..kept]
+  claim @bites == old @bites[..kept] and @trail == old @trail
   claim @meal == old @meal and @is_hinted == old @is_hinted
 
   @game = @game_after(kept)
