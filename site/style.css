@@ -102,17 +102,28 @@ h1 { grid-area: title; font-size: 0.8rem; font-weight: 700; line-height: 1.3 }
 
 button.primary { color: var(--ink); background: var(--aqua); font-weight: 800 }
 
-.eaten { display: none; flex-wrap: wrap; gap: 0.35rem; margin: 0; padding: 0; list-style: none }
+.controls .trail { display: none }
+.trail h3 { margin: 0 0 0.35rem; font-size: 0.85rem; font-weight: 700; color: #bfe0ee }
+.trail h3:not(:first-child) { margin-top: 0.9rem }
+.trail > small { display: block; color: #8fa9b8 }
+.trail ol { display: flex; flex-wrap: wrap; gap: 0.35rem; margin: 0; padding: 0; list-style: none }
+.trail li { margin: 0 }
 
-.eaten li {
-  margin: 0;
-  padding: 0.1rem 0.55rem;
+.trail button {
+  display: block;
+  min-height: 2rem;
+  padding: 0.1rem 0.65rem;
   border-radius: 1rem;
   font-size: 0.85rem;
   font-weight: 700;
-  color: var(--gold);
-  background: #ffffff14;
+  color: inherit;
+  background: #ffffff1a;
+  touch-action: manipulation;
 }
+
+.trail button:hover { background: #ffffff30 }
+.trail button small { font-size: 0.75rem; font-weight: 400; color: inherit }
+.eaten button { color: var(--gold) }
 
 .pearls { display: grid; gap: 0.4rem; margin: 0; padding: 0; list-style: none }
 .pearl { display: flex; align-items: center; gap: var(--pearl-gap, 0.5rem); margin: 0 }
@@ -220,7 +231,7 @@ dialog button:not(.primary, .ghost, .plain) { color: inherit; background: #fffff
 
   .moves { grid-template-columns: repeat(4, minmax(0, 1fr)) }
   .moves .primary { grid-column: 1 / -1; font-size: 1.15rem }
-  .eaten { display: flex }
+  .controls .trail { display: block }
   header.panel { grid-template: "title" "meal" "pearls" "nav" / minmax(0, 1fr) }
   h1 { font-size: clamp(1.1rem, 2.1vw, 1.7rem); font-weight: 800; line-height: 1.1 }
   .panel > h2 { font-size: 1.15rem }

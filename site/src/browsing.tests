@@ -35,3 +35,15 @@ pub fn labeled_jaw(tab: BrowserTab) -> Text {
 }
 
 pub fn status(tab: BrowserTab) -> List<Text> { tab.texts(css(".controls [role=status] > *")) }
+
+pub fn words_so_far(tab: BrowserTab) -> Text { tab.texts(css(".eaten li")).join(" ") }
+
+pub fn return_to_before(tab: BrowserTab, word: Str) { tab.click(css(".eaten button", text: word)) }
+
+// Tried here, as a screen reader names it.
+pub fn tried(tab: BrowserTab) -> List<Text> {
+  List.filled_by(
+    tab.count(css(".tried button")),
+    at => tab.name_of(css(".tried li:nth-child({at + 1}) button")),
+  )
+}

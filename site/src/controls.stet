@@ -3,6 +3,7 @@ import icons { Icon }
 import ./saved
 import ./session
 import ./sheets
+import ./trail { TrailLists }
 import ./wording
 
 pub view Controls() {
@@ -13,8 +14,6 @@ pub view Controls() {
   } else {
     none
   }
-
-  live words = session.play.words_eaten()
 
   <section class="panel controls" class.stuck={session.standing == :stuck} aria-label="Controls">
     <div role="status">
@@ -38,11 +37,7 @@ pub view Controls() {
         <Icon name={icons.lightbulb}/>"Hint"
       </button>
     </div>
-    if not @words.is_empty() {
-      <ol class="eaten" aria-label="Words so far">
-        for at, word in @words key at { <li>{word}</li> }
-      </ol>
-    }
+    <TrailLists/>
   </section>
 }
 

@@ -61,6 +61,9 @@ pub table lesson(bites_made: Int) -> Str? {
 
 pub fn teeth(count: Int) -> Text { count.with_noun("tooth", "teeth") }
 
+// Tells apart two bites that spell one word, by the numbers that pick their teeth.
+pub fn places(picks: [Int]) -> Text { "teeth {picks.map(column => "{column + 1}").join(" ")}" }
+
 pub fn slip(reason: Slip) -> Text {
   match reason {
     :meal_is_over => meal_is_over

@@ -1,0 +1,56 @@
+// The words so far, and the bites that have been tried from this jaw.
+import ./rules/game { Picks }
+import ./session
+import ./wording
+
+pub view TrailLists() {
+  live words = session.play.words_eaten()
+
+  <div class="trail">
+    <h3>"Words so far"</h3>
+    if @words.is_empty() {
+      <small>"None yet."</small>
+    } else {
+      <ol class="eaten" aria-label="Words so far">
+        for at, word in @words key at {
+          <li>
+            <button
+              class="plain"
+              title="Return to just before {word}"
+              on.click={session.rewind_to(at)}
+            >
+              {word}
+            </button>
+          </li>
+        }
+      </ol>
+    }
+    <h3>"Tried here"</h3>
+    if session.tried.is_empty() {
+      <small>"Nothing yet."</small>
+    } else {
+      <ol class="tried" aria-label="Tried here">
+        for at, picks in session.tried key at { <TriedBite picks={picks}/> }
+      </ol>
+    }
+  </div>
+}
+
+view TriedBite(picks: Picks) {
+  word = session.game.spelling(picks)
+  has_twin = session.tried.count(other => session.game.spelling(other) == word) > 1
+
+  <li>
+    <button class="plain" on.click={spell(picks)}>
+      {word.utf8_lossy()}
+      if has_twin { " " <small>{wording.places(picks)}</small> }
+    </button>
+  </li>
+}
+
+fn spell(picks: [Int]) {
+  session.spell_again(picks)
+
+  // Enter should now bite, and not spell the word again.
+  Window.focus("stage")
+}
