@@ -121,9 +121,11 @@ button.primary { color: var(--ink); background: var(--aqua); font-weight: 800 }
   touch-action: manipulation;
 }
 
-.trail button:hover { background: #ffffff30 }
+.trail button:hover { filter: brightness(1.3) }
 .trail button small { font-size: 0.75rem; font-weight: 400; color: inherit }
 .eaten button { color: var(--gold) }
+.tried .dead-end { color: #ffe3ea; background: #8c1c40 }
+.tried .rare { color: #fff0c2; background: #6b5210 }
 
 .pearls { display: grid; gap: 0.4rem; margin: 0; padding: 0; list-style: none }
 .pearl { display: flex; align-items: center; gap: var(--pearl-gap, 0.5rem); margin: 0 }

@@ -20,18 +20,15 @@ task recover_necklace { saved.keep_necklaces(@play) }
 // What the page said about the player's last move, if that needed a reply.
 pub var remark: Text? = none
 
-// A hint has told the player that the meal can't be finished from here.
-var knows_it_is_hopeless = false
-
 // The game and the trail are named here so that what follows from them isn't worked out again for
 // each letter that's picked.
 pub live game = @play.game
-live trail = @play.trail
+pub live trail = @play.trail
 pub live tried = @trail.tried_at(@game)
 pub live standing = standing_of(@game)
 pub live is_jaw_tight = is_tight(@game)
 
-live needs_a_way_out = @standing == :stuck or @is_jaw_tight or @knows_it_is_hopeless
+live needs_a_way_out = @standing == :stuck or @is_jaw_tight or @trail.mark_at(@game) is not none
 
 // How many bites to keep, when the player needs to go back.
 pub live way_back: Int? = if @needs_a_way_out and @play.picks.is_empty() {
@@ -76,7 +73,6 @@ pub fn bite() {
   effects.start_chomp(before, picks)
   sound.chomp(@game.necklace.size - before.necklace.size)
   if @standing == :stuck { sound.stuck() }
-  @knows_it_is_hopeless = false
   saved.keep_progress(@play)
   if @standing == :finished {
     sound.fanfare()
@@ -111,7 +107,10 @@ pub fn rewind_to(bite_count: Int) {
 }
 
 pub fn go_back() {
-  rewind_to(@way_back else return)
+  kept = @way_back else return
+  @play.retreat_to(kept)
+  start_afresh()
+  saved.keep_progress(@play)
   if is_gold_out_of_reach(@play) { @remark = wording.gold_out_of_reach }
 }
 
@@ -145,7 +144,6 @@ task follow_other_tabs {
 // Forgets all that was about the jaw that's just been replaced.
 fn start_afresh() {
   @remark = none
-  @knows_it_is_hopeless = false
   effects.settle()
   sheets.close()
 }
@@ -157,7 +155,8 @@ pub fn hint() {
   match advise(@play) {
     :go_back(_) => {
       @play.clear_word()
-      @knows_it_is_hopeless = true
+      @play.mark_jaw()
+      saved.keep_progress(@play)
       @remark = wording.dead_end
     }
     :bite(picks, sheds_all_gold) => {

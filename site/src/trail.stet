@@ -37,13 +37,21 @@ pub view TrailLists() {
 }
 
 view TriedBite(picks: Picks) {
+  live mark = session.trail.mark_after(session.game, picks)
+
   word = session.game.spelling(picks)
   has_twin = session.tried.count(other => session.game.spelling(other) == word) > 1
 
   <li>
-    <button class="plain" on.click={spell(picks)}>
+    <button
+      class="plain"
+      class.dead-end={@mark == :dead_end}
+      class.rare={@mark == :needs_a_rarer_word}
+      on.click={spell(picks)}
+    >
       {word.utf8_lossy()}
       if has_twin { " " <small>{wording.places(picks)}</small> }
+      if @mark is some(mark) { " " <small>{wording.label(mark)}</small> }
     </button>
   </li>
 }

@@ -25,7 +25,12 @@ test "a game that was saved before the trail can be undone and redone" {
   tab.store(:local, "attempts", `{"all":[` + attempt + "]}")
   tab.visit("/")
   expect words_so_far(tab) == "RAW LED" and labeled_jaw(tab) == "D2R2 A2D3 L1E3 - Y1 E3D1"
-  for button in ["Undo", "Undo", "Redo", "Redo"] { tab.click(button) }
+  for word in ["LED", "RAW"] {
+    tab.click("Undo")
+    expect tried(tab) == [word]
+  }
+
+  for _ in 0..2 { tab.click("Redo") }
   expect words_so_far(tab) == "RAW LED" and labeled_jaw(tab) == "D2R2 A2D3 L1E3 - Y1 E3D1"
   expect tab.texts(css(".pearl"))[2] == "Missed: Take no hints"
 }

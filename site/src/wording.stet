@@ -5,6 +5,7 @@ import ./rules/play { Play, Slip }
 import ./rules/souvenir { Collection, Souvenir }
 import ./rules/standing { Standing, fitting_words, is_tight }
 import ./rules/teeth { Letter, Tooth, is_gold }
+import ./rules/trail { Mark }
 import ./rules/waters { Waters }
 
 pub const dead_end = "There are words to spell, but none that can finish this meal."
@@ -38,12 +39,21 @@ pub fn detail(game: Game, standing: Standing) -> Text {
 // What biting with the word that's spelled would do to the jaw, if it's a word.
 pub fn preview(play: Play) -> Text? {
   Forecast { fallen, rising, gaps } = try forecast_of(play.game, play.picks)
-  if fallen.is_empty() { return "{play.word()} drops no teeth." }
-
-  var text = "{play.word()} drops {listed(fallen)}"
+  var text = "{play.word()} drops {if fallen.is_empty() { "no teeth" } else { listed(fallen) }}"
   if not rising.is_empty() { text.add(", bringing up {listed(rising)}") }
   if gaps > 0 { text.add(", and leaves {gaps.with_noun("gap", "gaps")}") }
-  "{text}."
+  mark = play.trail.mark_after(play.game, play.picks) else return "{text}."
+  "{text}. {warning(mark)}"
+}
+
+table warning(mark: Mark) -> Str {
+  :dead_end           => "That's a dead end."
+  :needs_a_rarer_word => "That needs a rarer word."
+}
+
+pub table label(mark: Mark) -> Str {
+  :dead_end           => "dead end"
+  :needs_a_rarer_word => "needs a rarer word"
 }
 
 fn listed(letters: [Letter]) -> Text {

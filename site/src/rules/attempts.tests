@@ -1,3 +1,4 @@
+import ./advice { last_hope }
 import ./helpers { first_lagoon, say }
 import ./standing { all_bites }
 
@@ -43,7 +44,7 @@ test "playing again starts afresh only once the attempt is finished" {
   expect attempts.play_again(play.meal.name) == first_lagoon()
 }
 
-type Move = bite(choice: u8) | undo | hint | visit_another_meal
+type Move = bite(choice: u8) | undo | go_back | hint | visit_another_meal
 type Moves = List<Move> where it.size <= 14
 
 test "in any waters, a meal comes back from JSON just as it was left" (
@@ -60,6 +61,7 @@ test "in any waters, a meal comes back from JSON just as it was left" (
         play.bite()
       }
       :undo => if not play.bites.is_empty() { play.rewind_to(play.bites.size - 1) }
+      :go_back => play.retreat_to(last_hope(play))
       :hint => play.note_hint()
       :visit_another_meal => {
         other = MealName { ..name, number: name.number % 999_999 + 1 }

@@ -2,6 +2,7 @@
 import ./game { Game, Picks, Refusal, is_bite }
 import ./meal { Meal }
 import ./route { Route, follow }
+import ./standing { standing_of }
 import ./trail { Trail }
 
 pub type Play {
@@ -122,10 +123,21 @@ pub fn Play.bite(edit self) {
   // Redo would make this bite again from the jaw that it was made from.
   claim if succeeds { @trail.tried_at(old @game).first() == old @picks }
 
+  // A stuck jaw is always announced, and that marks it.
+  claim if succeeds and standing_of(@game) == :stuck { @trail.is_marked(@game) }
+
   before = copy @game
   @game.bite(@picks)
   @trail.note_bite(before, @picks)
   @bites.push(replace(edit @picks, []))
+  if standing_of(@game) == :stuck { @mark_jaw() }
+}
+
+pub fn Play.mark_jaw(edit self) {
+  claim identical(self, Play { ..old self, trail: @trail })
+  claim @trail.is_marked(@game)
+
+  @trail.mark(@game)
 }
 
 // Takes back every bite after the first `kept`.
@@ -137,6 +149,17 @@ pub fn Play.rewind_to(edit self, kept: Int) {
   @game = @game_after(kept)
   @bites.truncate(kept)
   @picks.clear()
+}
+
+// Does the same, and marks the jaw that it leaves and each one that it passes over.
+pub fn Play.retreat_to(edit self, kept: Int) {
+  require 0 <= kept <= @bites.size
+  claim @bites == old @bites[..kept]
+  claim @meal == old @meal and @is_hinted == old @is_hinted
+  claim every later in kept + 1..=old @bites.size { @trail.is_marked((old self).game_after(later)) }
+
+  for later in kept + 1..=@bites.size { @trail.mark(@game_after(later)) }
+  @rewind_to(kept)
 }
 
 pub fn Play.game_after(self, bite_count: Int) -> Game {

@@ -1,12 +1,15 @@
 import random
+import ./advice { last_hope }
 import ./helpers { first_lagoon, jaw_of }
 import ./meal { Meal }
+import ./model { Solver, after_bite }
 import ./play { Play }
 import ./standing { all_bites }
 import ./waters { MealName, Waters }
+import ./words { everyday_words }
 
 // The ticket's rules, kept as a plain log in which a jaw is all of its teeth and their wear.
-type Diary { bites: List<(Text, Picks)> = [] }
+type Diary { bites: List<(Text, Picks)> = [], marked: Set<Text> = Set() }
 
 fn Diary.tried_at(self, game: Game) -> List<Picks> {
   var found = List<Picks>()
@@ -21,6 +24,16 @@ fn bite_with(edit play: Play, edit diary: Diary, picks: Picks) {
   diary.bites.push((jaw_of(play.game), picks))
   play.spell(picks)
   play.bite()
+  if not play.game.is_finished() and all_bites(play.game).is_empty() {
+    diary.marked.add(jaw_of(play.game))
+  }
+}
+
+type Solvers { whole: Solver = Solver(), everyday: Solver = Solver(words: everyday_words) }
+
+fn Solvers.true_mark(edit self, game: Game) -> Mark? {
+  if @everyday.outlook(game).can_finish() { return none }
+  if @whole.outlook(game).can_finish() { :needs_a_rarer_word } else { :dead_end }
 }
 
 test "however a player wanders, the trail agrees with a plain log of every bite" {
@@ -61,4 +74,54 @@ test "a saved trail lists no bite twice, and none that the rules refuse" {
   bites = "[[0,2,3],[2,1,0],[9,9,9],[],[2,1,0],[2,5,0]]"
   trail = json.decode<Trail>(`{"tried":[[[5,6,5,2,2,4],` + bites + "]]}")
   expect trail.tried_at(first_lagoon().game) == [[2, 1, 0], [2, 5, 0]]
+}
+
+test "just the jaws that were stuck or gone back over are marked, and each mark is true" {
+  set_time_limit(120s)
+  waters = each(Waters.all)
+  var seen = Set<Mark>()
+  for number in 1..=3 {
+    var play = Play(Meal(MealName { waters, number })), diary = Diary {}, solvers = Solvers {}
+    var rng = random.new(number)
+    for _ in 0..150 {
+      if rng.chance(0.75) and rng.choice(solvers.whole.bites(play.game)) is some(picks) {
+        bite_with(edit play, edit diary, picks)
+      } else if solvers.true_mark(play.game) is not none and rng.chance(0.5) {
+        var left = copy play
+        while solvers.true_mark(left.game) is not none {
+          diary.marked.add(jaw_of(left.game))
+          left.rewind_to(left.bites.size - 1)
+        }
+
+        play.retreat_to(last_hope(play))
+        expect play.bites == left.bites and play.game == left.game
+      } else if not play.bites.is_empty() {
+        play.rewind_to(play.bites.size - 1)
+      }
+
+      for picks in solvers.whole.bites(play.game) {
+        next = after_bite(play.game, picks)
+        mark = play.trail.mark_after(play.game, picks)
+        expect mark == if diary.marked.has(jaw_of(next)) { solvers.true_mark(next) } else { none }
+        if mark is some(shown) { seen.add(shown) }
+      }
+    }
+  }
+
+  expect seen.size == Mark.all.size
+}
+
+test "a save that marks every jaw still can't make a mark lie" {
+  var solvers = Solvers {}
+  var jaws: List<Game> = [Meal(MealName { waters: :lagoon, number: each(1..=3) }).start]
+  var keys = Set<JawKey>(), seen = Set<Mark?>()
+  while jaws.pop() is some(game) {
+    if not keys.add(key_of(game)) { continue }
+    trail = json.decode<Trail>(`{"marked":[` + json.encode(key_of(game)) + "]}")
+    expect trail.mark_at(game) == solvers.true_mark(game)
+    seen.add(trail.mark_at(game))
+    jaws.append(solvers.whole.bites(game).map(picks => after_bite(game, picks)))
+  }
+
+  expect seen.size == 3
 }

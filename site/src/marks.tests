@@ -1,0 +1,133 @@
+// Which jaws get a mark, and where it shows.
+import test_tabs { BrowserTab, css, open_blank_tab }
+import ./browsing { eat, open_game, return_to_before, status, tried, type_keys }
+
+with test_tabs
+
+fn main_button(tab: BrowserTab) -> Text { tab.texts(css(".moves .primary"))[0] }
+
+fn hint_pearl(tab: BrowserTab) -> Text { tab.texts(css(".pearl"))[2] }
+
+test "Go back marks the jaws that it leaves and passes over, however they're reached again" {
+  set_time_limit(120s)
+  tab = open_game()
+  eat(tab, "raw led lady")
+  tab.click("Go back 2 bites")
+  expect tried(tab) == ["LED needs a rarer word"]
+  type_keys(tab, "led")
+  expect status(tab)[1] == "LED drops E, and leaves 1 gap. That needs a rarer word."
+  tab.click("Redo")
+  expect tried(tab) == ["LADY dead end"] and main_button(tab) == "Go back 1 bite"
+  tab.click("Redo")
+  expect status(tab)[0] == "Stuck jaw!"
+
+  return_to_before(tab, "RAW")
+  eat(tab, "war")
+  expect tab.name_of(css("#picture")).ends_with("Teeth on its necklace: W R.")
+  expect tried(tab) == ["LED needs a rarer word"]
+}
+
+test "a stuck jaw is marked even if it's left by Undo, and the jaw before it isn't" {
+  tab = open_game()
+  eat(tab, "raw led lady")
+  tab.click("Undo")
+  expect tried(tab) == ["LADY dead end"] and main_button(tab) == "Bite"
+  tab.click("Undo")
+  expect tried(tab) == ["LED"]
+}
+
+test "a tight jaw isn't marked, and a rarer word finishes with every pearl" {
+  tab = open_game()
+  eat(tab, "raw led lead")
+  tab.click("Undo")
+  expect tried(tab) == ["LEAD"]
+  tab.click("Redo")
+  eat(tab, "eyed")
+  tab.click("See your necklace")
+  expect tab.name_of(css("#keepsake")) == "Lagoon 1, 3 pearls: R W E L Y D"
+}
+
+test "a hint marks a dead end, and any word that leads there is warned of" {
+  set_time_limit(120s)
+  tab = open_game("/?meal=lagoon-3")
+  eat(tab, "sea tea")
+  tab.click("Undo")
+  expect tried(tab) == ["TEA"]
+  tab.click("Redo")
+  tab.click("Hint")
+  expect status(tab)[1] == "There are words to spell, but none that can finish this meal."
+  expect main_button(tab) == "Go back 1 bite"
+  tab.reload()
+  expect main_button(tab) == "Go back 1 bite"
+  tab.click("Undo")
+  expect tried(tab) == ["TEA dead end"] and hint_pearl(tab) == "Missed: Take no hints"
+  type_keys(tab, "eat")
+  expect status(tab)[1].starts_with("EAT drops")
+    and status(tab)[1].ends_with(". That's a dead end.")
+
+  return_to_before(tab, "SEA")
+  eat(tab, "tea")
+  expect tried(tab) == []
+  type_keys(tab, "sea")
+  expect status(tab)[1].ends_with(". That's a dead end.")
+  tab.click("Bite SEA")
+  expect main_button(tab) == "Go back 1 bite"
+}
+
+test "a mark outlasts a visit to another meal, and two tabs agree on it" {
+  set_time_limit(120s)
+  tab = open_game("/?meal=lagoon-3")
+  eat(tab, "yet say seat")
+  tab.click("Go back 1 bite")
+  expect tried(tab) == ["SEAT dead end"] and hint_pearl(tab) == "To do: Take no hints"
+  tab.visit("/?meal=reef-1")
+  eat(tab, "hem")
+  tab.visit("/?meal=lagoon-3")
+  expect tried(tab) == ["SEAT dead end"]
+
+  other = open_game("/?meal=lagoon-3")
+  expect tried(other) == ["SEAT dead end"]
+  other.click("Redo")
+  expect status(tab)[0] == "Stuck jaw!" and status(other)[0] == "Stuck jaw!"
+}
+
+test "a tab hears of a mark when nothing else has changed" {
+  set_time_limit(120s)
+  (tab, other) = (open_game("/?meal=lagoon-3"), open_game("/?meal=lagoon-3"))
+  tab.click("Hint")
+  tab.press("escape")
+  eat(tab, "sea tea")
+  expect main_button(other) == "Bite"
+  tab.click("Hint")
+  expect main_button(other) == "Go back 1 bite"
+  other.click("Undo")
+  expect tried(tab) == ["TEA dead end"]
+}
+
+test "playing a finished meal again starts with no marks" {
+  set_time_limit(120s)
+  tab = open_game()
+  eat(tab, "raw led lady")
+  tab.click("Go back 2 bites")
+  eat(tab, "led lead eyed")
+  tab.click("See your necklace")
+  tab.click("Play this again")
+  tab.reload()
+  eat(tab, "raw led")
+  expect tried(tab) == [] and main_button(tab) == "Bite"
+}
+
+test "a saved mark isn't shown on a jaw that everyday words can finish" {
+  tab = open_blank_tab()
+  tab.set_frame_rate(4)
+
+  // These are the dealt jaw, the one after RAW, and the one after LED too.
+  jaws = "[[5,6,5,2,2,4],[5,5,5,1,1,4],[4,5,4,0,1,4],[],[-1]]"
+  attempt = `{"name":{"waters":"lagoon","number":1},"bites":[[4,1,3],[2,3,0]],"is_hinted":false,`
+  tab.store(:local, "attempts", `{"all":[` + attempt + `"trail":{"marked":` + jaws + "}}]}")
+  tab.visit("/")
+  tab.click("Undo")
+  expect tried(tab) == ["LED needs a rarer word"] and main_button(tab) == "Bite"
+  tab.click("Undo")
+  expect tried(tab) == ["RAW"] and main_button(tab) == "Bite"
+}
