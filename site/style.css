@@ -46,7 +46,7 @@
 }
 
 .panel { display: grid; gap: 0.4rem; padding: 0.6rem 0.9rem 0.7rem; background: #0a2842 }
-.panel :is(h1, h2, p) { margin: 0 }
+.panel :where(h1, h2, p) { margin: 0 }
 
 header.panel {
   grid-area: header;
@@ -76,19 +76,29 @@ h1 { grid-area: title; font-size: 0.8rem; font-weight: 700; line-height: 1.3 }
 /* Only the icons show here, but a screen reader still finds the words. */
 .panel nav span { position: absolute; clip-path: inset(50%); width: 1px; overflow: hidden }
 
-.controls { grid-area: controls }
-.controls h2 { font-size: 1.15rem; font-weight: 800 }
+.controls { grid-area: controls; grid-template-columns: minmax(0, 1fr) auto; column-gap: 0 }
+.controls [role="status"] { grid-area: 1 / 1 / 2 / -1 }
+.controls h2 { font-size: min(1.15rem, 5vw); font-weight: 800 }
 
-/* There's room for two lines, so that the stage doesn't move when the message changes. */
-.controls p { min-height: 2lh; font-size: 0.92rem; line-height: 1.35; color: #bfe0ee }
+/* There's room for three lines, so that the stage doesn't move when the message changes. The Trail
+   button is beside them. */
+.controls p {
+  min-height: 3lh;
+  margin-right: 3rem;
+  font-size: min(0.92rem, 4vw);
+  line-height: 1.25rem;
+  color: #bfe0ee;
+}
+
+.open-trail { grid-area: 1 / 2; align-self: end; width: 2.75rem }
 .controls .remark { color: var(--gold) }
 .controls.stuck { background: #6d1330 }
 .controls.stuck p { color: #ffe3ea }
 
-.moves { display: grid; grid-template-columns: minmax(0, 1fr) repeat(4, 2.75rem); gap: 0.3rem }
-.moves button { min-height: 3.1rem; padding: 0.2rem; touch-action: manipulation }
+.moves { grid-column: 1 / -1; display: grid; grid-template-columns: minmax(0, 1fr) repeat(4, 2.75rem); gap: 0.3rem }
+.moves button, .open-trail { min-height: 3.1rem; padding: 0.2rem; touch-action: manipulation }
 
-.moves button:not(.primary) {
+.moves button:not(.primary), .open-trail {
   flex-direction: column;
   gap: 0.15rem;
   font-size: 0.78rem;
@@ -97,12 +107,12 @@ h1 { grid-area: title; font-size: 0.8rem; font-weight: 700; line-height: 1.3 }
   border-color: transparent;
 }
 
-.moves button:not(.primary):enabled:hover { background: #ffffff30 }
+.moves button:not(.primary):enabled:hover, .open-trail:hover { background: #ffffff30 }
 .moves .primary { font-size: 1.05rem; line-height: 1.1; white-space: normal }
 
 button.primary { color: var(--ink); background: var(--aqua); font-weight: 800 }
 
-.controls .trail { display: none }
+.controls .trail { display: none; grid-column: 1 / -1 }
 .trail h3 { margin: 0 0 0.35rem; font-size: 0.85rem; font-weight: 700; color: #bfe0ee }
 .trail h3:not(:first-child) { margin-top: 0.9rem }
 .trail > small { display: block; color: #8fa9b8 }
@@ -148,6 +158,8 @@ button.primary { color: var(--ink); background: var(--aqua); font-weight: 800 }
 }
 
 dialog { color: #f2fbff; background: #0c2c47; border-color: #ffffff22; border-radius: 22px }
+dialog.trail-sheet { border-radius: 22px 22px 0 0 }
+dialog.trail-sheet .trail button { min-height: 2.5rem }
 dialog.roomy { width: min(48rem, 100vw - 1.5rem); max-width: none }
 dialog button:not(.primary, .ghost, .plain) { color: inherit; background: #ffffff1a; border-color: transparent }
 .sheet-heading { display: flex; flex-wrap: nowrap; align-items: center; justify-content: space-between }
@@ -204,8 +216,15 @@ dialog button:not(.primary, .ghost, .plain) { color: inherit; background: #fffff
   }
 
   .panel > .pearls { display: grid; justify-content: stretch; gap: 0; font-size: 0.8rem; --pearl-gap: 0.5rem }
-  .controls { align-content: start }
-  .controls p { min-height: 3lh }
+  .controls { align-content: start; overflow-y: auto }
+  .controls p { margin-right: 0 }
+
+  /* Five buttons don't fit across, so the main one shares a row with Trail. */
+  .moves { grid-row: 2; grid-template-columns: repeat(4, minmax(0, 1fr)) }
+  .moves button, .open-trail { min-height: 2.75rem }
+  .moves .primary { grid-column: 1 / -2 }
+  .moves .primary + button { grid-column: 1 }
+  .open-trail { grid-row: 2; align-self: start; z-index: 1; width: 3.825rem }
 }
 
 /* A wide window has a panel on each side of the shark. */
@@ -234,6 +253,8 @@ dialog button:not(.primary, .ghost, .plain) { color: inherit; background: #fffff
   .moves { grid-template-columns: repeat(4, minmax(0, 1fr)) }
   .moves .primary { grid-column: 1 / -1; font-size: 1.15rem }
   .controls .trail { display: block }
+  .controls p { margin-right: 0 }
+  .open-trail { display: none }
   header.panel { grid-template: "title" "meal" "pearls" "nav" / minmax(0, 1fr) }
   h1 { font-size: clamp(1.1rem, 2.1vw, 1.7rem); font-weight: 800; line-height: 1.1 }
   .panel > h2 { font-size: 1.15rem }
@@ -243,6 +264,6 @@ dialog button:not(.primary, .ghost, .plain) { color: inherit; background: #fffff
   .panel nav span { position: static; clip-path: none; width: auto }
 
   /* The buttons stay put while the message above them changes length. */
-  .controls [role="status"] { min-height: 7.5rem }
+  .controls [role="status"] { min-height: 8.75rem }
   .controls h2 { font-size: 1.35rem; line-height: 1.2; margin-bottom: 0.4rem }
 }

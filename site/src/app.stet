@@ -9,6 +9,7 @@ import ./rules/play { Play }
 import ./session
 import ./sheets
 import ./stage { Picture, Stage }
+import ./trail { TrailSheet }
 
 // No handler can give a hint without first marking the meal as hinted.
 claim before advise(_) { Play.note_hint called }
@@ -24,6 +25,7 @@ view Page() {
       some(:menu) => <Menu/>
       some(:gallery) => <Gallery/>
       some(:help) => <Help/>
+      some(:trail) => <TrailSheet/>
       none => {}
     }
   </main>

@@ -3,7 +3,7 @@ import icons { Icon }
 import ./saved
 import ./session
 import ./sheets
-import ./trail { TrailLists }
+import ./trail { TrailButton, TrailLists }
 import ./wording
 
 pub view Controls() {
@@ -22,6 +22,7 @@ pub view Controls() {
         {session.remark else wording.preview(session.play) else @lesson else @detail}
       </p>
     </div>
+    <TrailButton/>
     <div class="moves">
       <MainButton/>
       <button disabled={session.play.picks.is_empty()} on.click={session.erase_letter()}>

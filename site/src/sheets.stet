@@ -1,7 +1,7 @@
 // Which dialog is open. There's never more than one.
 import icons { Icon }
 
-pub type Sheet = ending | menu | gallery | help
+pub type Sheet = ending | menu | gallery | help | trail
 
 pub var current: Sheet? = none
 

@@ -1,7 +1,24 @@
 // The words so far, and the bites that have been tried from this jaw.
+import icons { Icon }
+import widgets/dialog { Sheet }
 import ./rules/game { Picks }
 import ./session
+import ./sheets { SheetHeading }
 import ./wording
+
+// A window with no room for the lists beside the shark shows this button in their place.
+pub view TrailButton() {
+  <button class="open-trail" aria-haspopup="dialog" on.click={sheets.show(:trail)}>
+    <Icon name={icons.footprints}/>"Trail"
+  </button>
+}
+
+pub view TrailSheet() {
+  <Sheet side={:bottom} class="dark trail-sheet" aria-label="Your trail" on.close={sheets.close()}>
+    <SheetHeading title="Your trail"/>
+    <TrailLists/>
+  </Sheet>
+}
 
 pub view TrailLists() {
   live words = session.play.words_eaten()
@@ -58,6 +75,7 @@ view TriedBite(picks: Picks) {
 
 fn spell(picks: [Int]) {
   session.spell_again(picks)
+  sheets.close()
 
   // Enter should now bite, and not spell the word again.
   Window.focus("stage")
