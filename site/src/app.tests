@@ -156,6 +156,7 @@ test "a newcomer is told what to do, and can read the rules" {
   expect status(tab)[1].starts_with("Tap or type the big front teeth")
   tab.click("How to play")
   expect tab.is_visible("Every tooth you use loses one dot.")
+  expect tab.is_visible("Follow your trail.") and tab.is_visible("Mind the marks.")
   tab.click("Close")
   eat(tab, "lad")
   expect status(tab)[1].starts_with("A tooth with no dots drops")

@@ -20,6 +20,19 @@ pub view Help() {
         " fits, the jaw is stuck, and you can go back for free."
       </li>
       <li>
+        <b>"Follow your trail."</b>
+        " Tried here lists the bites that you've made from this jaw. Press one to spell it, or Redo"
+        " to make the latest. Press one of the words so far to return to just before it. On a phone,"
+        " both lists are under Trail."
+      </li>
+      <li>
+        <b>"Mind the marks."</b>
+        " Go back returns to where everyday words can finish, and marks the jaws on the way. A stuck"
+        " jaw is marked too, and so is one that a hint gives up on. No words can finish from a"
+        " “dead end”, and “needs a rarer word” means that everyday ones can't. An unmarked jaw may"
+        " still be hopeless. The trail and its marks cost no pearl."
+      </li>
+      <li>
         <b>"Earn three pearls:"</b>
         " eat every snack, shed every gold tooth, and take no hints. Every meal allows all three."
       </li>
