@@ -7,7 +7,7 @@ import ./trail { TrailButton, TrailLists }
 import ./wording
 
 pub view Controls() {
-  live detail = wording.detail(session.game, session.standing)
+  live detail = wording.detail(session.game, session.standing, session.is_jaw_tight)
   live is_at_ease = session.standing == :playing and not session.is_jaw_tight
   live lesson = if saved.collection.souvenirs.is_empty() and @is_at_ease {
     wording.lesson(session.play.bites.size)

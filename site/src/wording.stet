@@ -3,7 +3,7 @@ import ./rules/forecast { Forecast, forecast_of }
 import ./rules/game { Game, Refusal }
 import ./rules/play { Play, Slip }
 import ./rules/souvenir { Collection, Souvenir }
-import ./rules/standing { Standing, fitting_words, is_tight }
+import ./rules/standing { Standing, fitting_words }
 import ./rules/teeth { Letter, Tooth, is_gold }
 import ./rules/trail { Mark }
 import ./rules/waters { Waters }
@@ -21,14 +21,14 @@ pub fn headline(game: Game, standing: Standing) -> Text {
   "Bite the {snack.name} with {snack.length} letters"
 }
 
-pub fn detail(game: Game, standing: Standing) -> Text {
+pub fn detail(game: Game, standing: Standing, is_tight: Bool) -> Text {
   snack = game.snacks.first() else return "{teeth(game.necklace.size)} for your necklace."
   if standing == :stuck {
     return "The front teeth spell no {snack.length}-letter word for the {snack.name}."
   }
 
   count = fitting_words(game).size
-  if is_tight(game) {
+  if is_tight {
     others = count.with_noun("other does", "others do")
     return "No everyday word fits, but {others}. Try plurals and endings."
   }
