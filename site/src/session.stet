@@ -107,8 +107,7 @@ pub fn rewind_to(bite_count: Int) {
 }
 
 pub fn go_back() {
-  kept = @way_back else return
-  @play.retreat_to(kept)
+  advice.go_back(edit @play)
   start_afresh()
   saved.keep_progress(@play)
   if is_gold_out_of_reach(@play) { @remark = wording.gold_out_of_reach }

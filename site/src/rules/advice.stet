@@ -58,7 +58,7 @@ fn plainest_route(game: Game, goal: Goal) -> Route? {
 // The most bites that can be kept, short of them all, for everyday words to finish the meal.
 pub fn last_hope(play: Play) -> Int {
   claim 0 <= result < max(play.bites.size, 1)
-  claim can_finish_with_everyday_words(play.game_after(result))
+  claim if play.game_after(result) returns game { can_finish_with_everyday_words(game) }
   claim every later in result + 1..play.bites.size {
     is_given_up(play.game_after(later), :finish, :everyday)
   }
@@ -69,6 +69,14 @@ pub fn last_hope(play: Play) -> Int {
 
   // Everyday words can finish every meal from its start, as Meal claims.
   0
+}
+
+pub fn go_back(edit play: Play) {
+  claim can_finish_with_everyday_words(play.game)
+  claim play.bites == old play.bites[..last_hope(old play)]
+  claim play.meal == old play.meal and play.is_hinted == old play.is_hinted
+
+  play.retreat_to(last_hope(play))
 }
 
 // Whether no built-in words can shed all the gold and finish the meal.

@@ -5,7 +5,7 @@ import ./game { is_bite }
 import ./meal { Meal }
 import ./play { Play }
 import ./route { Route }
-import ./trail { Trail }
+import ./trail { Trail, keeps_all_of }
 import ./waters { MealName }
 
 pub data Attempt { name: MealName, bites: Route, is_hinted: Bool, trail: Trail = Trail() }
@@ -42,11 +42,13 @@ pub fn Attempts.latest(self) -> MealName {
   @all.last()?.name else MealName { waters: :lagoon, number: 1 }
 }
 
-// A play has the saved hint mark, and the saved bites up to the first that the rules refuse.
+// A play has the saved hint mark and trail, and the saved bites up to the first that the rules
+// refuse.
 spec fn is_resumed(attempts: Attempts, play: Play) -> Bool {
   saved = attempts.all.first_where(other => other.name == play.meal.name)
     else return play.bites.is_empty() and not play.is_hinted
   play.is_hinted == saved.is_hinted
+    and keeps_all_of(saved.trail, play.trail)
     and saved.bites.starts_with(play.bites)
     and (play.bites == saved.bites or not is_bite(play.game, saved.bites[play.bites.size]))
 }

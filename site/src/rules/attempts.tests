@@ -1,4 +1,4 @@
-import ./advice { last_hope }
+import ./advice { go_back }
 import ./helpers { first_lagoon, say }
 import ./standing { all_bites }
 
@@ -61,7 +61,7 @@ test "in any waters, a meal comes back from JSON just as it was left" (
         play.bite()
       }
       :undo => if not play.bites.is_empty() { play.rewind_to(play.bites.size - 1) }
-      :go_back => play.retreat_to(last_hope(play))
+      :go_back => go_back(edit play)
       :hint => play.note_hint()
       :visit_another_meal => {
         other = MealName { ..name, number: name.number % 999_999 + 1 }

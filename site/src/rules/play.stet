@@ -3,7 +3,7 @@ import ./game { Game, Picks, Refusal, is_bite }
 import ./meal { Meal }
 import ./route { Route, follow }
 import ./standing { standing_of }
-import ./trail { Trail }
+import ./trail { Trail, has_same_marks, keeps_all_of }
 
 pub type Play {
   pub readonly meal: Meal,
@@ -123,8 +123,16 @@ pub fn Play.bite(edit self) {
   // Redo would make this bite again from the jaw that it was made from.
   claim if succeeds { @trail.tried_at(old @game).first() == old @picks }
 
-  // A stuck jaw is always announced, and that marks it.
-  claim if succeeds and standing_of(@game) == :stuck { @trail.is_marked(@game) }
+  // A stuck jaw is always announced, and that marks it. No other bite marks anything.
+  claim if succeeds {
+    if standing_of(@game) == :stuck {
+      @trail.is_marked(@game)
+    } else {
+      has_same_marks(old @trail, @trail)
+    }
+  }
+
+  claim keeps_all_of(old @trail, @trail)
 
   before = copy @game
   @game.bite(@picks)
@@ -135,7 +143,7 @@ pub fn Play.bite(edit self) {
 
 pub fn Play.mark_jaw(edit self) {
   claim identical(self, Play { ..old self, trail: @trail })
-  claim @trail.is_marked(@game)
+  claim @trail.is_marked(@game) and keeps_all_of(old @trail, @trail)
 
   @trail.mark(@game)
 }
@@ -154,9 +162,10 @@ pub fn Play.rewind_to(edit self, kept: Int) {
 // Does the same, and marks the jaw that it leaves and each one that it passes over.
 pub fn Play.retreat_to(edit self, kept: Int) {
   require 0 <= kept <= @bites.size
-  claim @bites == old @bites[..kept]
+  claim @bites == old @bites[..kept] and @game == (old self).game_after(kept)
   claim @meal == old @meal and @is_hinted == old @is_hinted
   claim every later in kept + 1..=old @bites.size { @trail.is_marked((old self).game_after(later)) }
+  claim keeps_all_of(old @trail, @trail)
 
   for later in kept + 1..=@bites.size { @trail.mark(@game_after(later)) }
   @rewind_to(kept)

@@ -2,7 +2,7 @@
 // the jaws that the player has been shown to be a mistake.
 import json { Json }
 import ./game { Game, Picks, is_bite }
-import ./route { Route, can_finish_with_everyday_words, find_route, is_given_up, reaches }
+import ./route { Route, can_finish_with_everyday_words, find_route, follow, is_given_up, reaches }
 
 pub type Mark = dead_end | needs_a_rarer_word
 
@@ -14,7 +14,21 @@ fn key_of(game: Game) -> JawKey { game.columns.map(column => column.sum(tooth =>
 
 // A saved trail may have anything in it, so it's checked against the rules as it's read.
 pub type Trail { tried: Map<JawKey, List<Picks>> = Map(), marked: Set<JawKey> = Set() }
+  // Whatever is done to a trail, it forgets no bite and no mark.
+  claim every method { keeps_all_of(old self, self) }
+
 pub Trail is Json
+
+pub spec fn keeps_all_of(before: Trail, after: Trail) -> Bool {
+  every key: JawKey {
+    (if before.marked.has(key) { after.marked.has(key) })
+      and (every picks: Picks {
+        if (before.tried.get(key) else []).has(picks) { (after.tried.get(key) else []).has(picks) }
+      })
+  }
+}
+
+pub spec fn has_same_marks(one: Trail, other: Trail) -> Bool { one.marked == other.marked }
 
 pub fn Trail.new() -> Trail {
   claim result.is_empty()
@@ -83,7 +97,5 @@ pub fn Trail.mark_at(self, game: Game) -> Mark? {
 
 // The mark of the jaw that this bite would lead to.
 pub fn Trail.mark_after(self, game: Game, picks: [Int]) -> Mark? {
-  var after = copy game
-  after.bite(picks) catch _ { return none }
-  @mark_at(after)
+  @mark_at(try follow(game, [picks]))
 }

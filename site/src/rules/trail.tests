@@ -1,5 +1,5 @@
 import random
-import ./advice { last_hope }
+import ./advice { go_back }
 import ./helpers { first_lagoon, jaw_of }
 import ./meal { Meal }
 import ./model { Solver, after_bite }
@@ -93,7 +93,7 @@ test "just the jaws that were stuck or gone back over are marked, and each mark 
           left.rewind_to(left.bites.size - 1)
         }
 
-        play.retreat_to(last_hope(play))
+        go_back(edit play)
         expect play.bites == left.bites and play.game == left.game
       } else if not play.bites.is_empty() {
         play.rewind_to(play.bites.size - 1)
