@@ -66,6 +66,17 @@ test "Enter bites with a word that was pressed in the sheet" {
   expect tab.count(role(:dialog)) == 0 and status(tab)[0] == "Bite the cod with 3 letters"
 }
 
+test "a double tap in the sheet doesn't also press the button that was under it" {
+  tab = open_phone("/", 360, 640)
+  eat(tab, "led")
+  tab.click("Undo")
+  tab.click("Trail")
+  expect tab.bounding_box(css("dialog .tried button"))
+    .overlaps(tab.bounding_box(css(".moves .primary")))
+  tab.double_click(css("dialog .tried button"))
+  expect tab.is_visible("Bite LED")
+}
+
 test "a tight jaw's notice and a long warning fit a phone, and don't move the teeth" {
   set_time_limit(120s)
   (width, height) = each((320, 640), (360, 640), (568, 360))
