@@ -2,7 +2,7 @@
 
 A word game, drawn on a 2D canvas. A shark's teeth are letters, and you bite each passing snack by spelling a word of the right length from the front row. Every use wears a tooth until it drops, and the spare below it moves up. So you wear out awkward letters on purpose, and try not to run out of vowels. The fallen teeth become a necklace, which you can save as a picture.
 
-Tap the teeth or type, and press Bite or Enter. The dots on a tooth are the bites that it has left. There are four waters of numbered meals, each harder than the last, and a daily catch. A meal has three pearls: one for finishing, one for shedding every gold tooth, and one for taking no hints. Progress and necklaces are kept in the browser, and an address such as `/?meal=reef-12` opens the same meal for anyone.
+Tap the teeth or type, and press Bite or Enter. The dots on a tooth are the bites that it has left. The game remembers what you've tried from each jaw, and marks the traps that you've found. There are four waters of numbered meals, each harder than the last, and a daily catch. A meal has three pearls: one for finishing, one for shedding every gold tooth, and one for taking no hints. Progress and necklaces are kept in the browser, and an address such as `/?meal=reef-12` opens the same meal for anyone.
 
     stet run --watch    # serves it at http://127.0.0.1:8080
     stet test           # needs Node 22.15 or later, and Chromium
@@ -17,39 +17,45 @@ It's written in Stet, whose pages are experimental. It has only been tried in Ch
 - A bite is accepted just when it's a built-in word of exactly the snack's length, with a different front tooth for each letter. A refused bite changes nothing.
 - Each tooth used loses exactly one point of wear, and no other tooth changes. One that's worn out is replaced by the next in its own column, and the rest keep their order.
 - The necklace gains just the teeth that dropped, in the word's order. A bite never changes how many teeth there are in the jaw and on the necklace together.
-- A jaw counts as stuck just when there's a snack left and no bite would be accepted.
-- After any mix of bites, undoing and loading a saved meal, the jaw is what the remaining bites make of the one that was dealt.
+- A jaw counts as stuck just when there's a snack left and no bite would be accepted. It counts as tight just when some bite would be, but none that's an everyday word.
+- After any mix of bites, undoing, redoing, going back and loading a saved meal, the jaw and the necklace are what the bites that stand make of the jaw that was dealt.
 - Spelling a word changes nothing but the word.
 - The teeth, spares and gaps that are worked out for a word's preview are those of its bite. Putting them into a sentence is only tested.
-- A hint's word would be accepted, and starts a route that finishes the meal, with all the gold if the hint says so. "Go back" picks the start of the meal, or a later point that has a route to the end.
-- A hint gives up on the gold or on the meal, and "Go back" passes over a point, only if a search with every built-in word finds no route. That the search misses none is only tested.
-- The page never asks for a hint without first marking an attempt as hinted, and spelling, biting and undoing keep the mark. That it marks the attempt on the screen, and saves it, is only tested.
-- A loaded meal has the saved mark, and just the saved bites, up to the first that the rules refuse. Playing a meal again starts a new attempt only if the saved one is finished, and otherwise goes on with it.
+- A hint's word would be accepted, and starts a route that finishes the meal, with all the gold if the hint says so.
+- After "Go back", everyday words can finish the meal. It marks the jaw that it leaves and each one that it passes over.
+- A hint gives up on the gold or on the meal, and some gold counts as out of reach after "Go back", only if a search with every built-in word finds no route. "Go back" passes over a point only if a search with the everyday words finds none. That the search misses none is only tested.
+- Whatever was saved, a mark is "dead end" only if the search with every built-in word finds no route. It's "needs a rarer word" only if there is a route, and the search with the everyday words finds none. That there's then truly none rests on the same tested search.
+- A bite becomes the first in Tried here for the jaw that it was made from. Tried here has no bite twice, and none that the rules refuse. Nothing that's done to a trail forgets a bite or a mark. The order of the rest of the list, and that the trail tells jaws apart just as their teeth do, are only tested.
+- A bite marks the jaw that it leads to if that's stuck, and otherwise marks nothing. Undo leaves the trail and its marks as they were.
+- The page never asks for a hint without first noting that an attempt was hinted. Spelling, biting, undoing and going back don't change whether it was. That it's noted for the attempt on the screen, and saved, is only tested.
+- A loaded meal is hinted just if the saved one was. It has all of the saved trail and marks, and just the saved bites, up to the first that the rules refuse. Playing a meal again starts a new attempt, with an empty trail, only if the saved one is finished, and otherwise goes on with it.
 - Recording one meal's progress leaves every other meal's as it was.
 - A souvenir has its meal's name and necklace. It has one pearl for finishing, one just if no gold tooth is left in any row, and one just if no hint was taken.
 - A meal's first necklace is added to the collection. A later one replaces it just if it has every pearl that the kept one has, and either another pearl or more teeth. Pearls from different attempts aren't added together, and no other necklace changes at all.
 - Nothing that's done to a collection loses a meal's necklace or any of its pearls. That the page saves that same collection, and loads it again, is only tested.
 - The next meal in some waters is the first that has no necklace.
 
-The proofs are about calls that return, and stop at the rules' answers. Which words are built in, what the page does with those answers, and the browser's storage are only tested.
+The proofs are about calls that return, and stop at the rules' answers. Which words are built in or everyday, what the page does with those answers, and the browser's storage are only tested.
 
 ### Checked on every call
-- The rows are grown alongside a sequence of bites. Before a meal is served, those bites are replayed by the real rules, and have to finish it and shed all its gold. It's proved that no meal can skip this check. That the dealer always passes it is only tested, on about 800 meals and on random numbers.
-- The route behind a hint or "Go back" is replayed in the same way, which is what the proof that it finishes rests on.
+- The rows are grown alongside a sequence of bites. Before a meal is served, those bites are replayed by the real rules, and have to be everyday words that finish it and shed all its gold. It's proved that no meal can skip this check. That the dealer always passes it is only tested, on about 800 meals and on random numbers.
+- The route behind a hint, a mark or "Go back" is replayed in the same way, and an everyday route's words are looked up. The proofs that such a route finishes rest on that.
 
 ### Only tested
 - The page announces a stuck jaw with the bite that causes it, without waiting for the animation, and again after a reload. That's tried on 18 jaws from all the waters, stuck after three to nine bites, and so is where "Go back" lands.
-- The search behind Hint and "Go back" misses no route, and a hint prefers everyday words. They're compared with a plain solver at every point of 600 games of 30 real meals, up to ten snacks and six letters. The search is also compared with trying every bite on 200 small jaws.
+- The search behind Hint, the marks and "Go back" misses no route, with all the words or just the everyday ones, and a hint prefers everyday words. They're compared with a plain solver at every point of 600 games of 30 real meals, up to ten snacks and six letters. The search is also compared with trying every bite on 200 small jaws.
+- Tried here agrees with a plain log of every bite, through 350 bites in each of ten meals. Just the right jaws are marked, and each mark agrees with the plain solver, in 15 meals. So does a saved mark on any jaw of three Lagoon meals.
+- The page announces a tight jaw, offers "Go back" when it should, marks a jaw that a hint gives up on, and shows the marks in Tried here and the preview.
 - A name always deals the same meal. The first 100 meals of each of the four waters, every daily catch of 2027 and the list of everyday words are pinned. Six meals, at least one of each kind, are also checked in the browser, along with a game that was saved by the first version.
 - The preview's sentence says what the bite then does, in 400 games.
 - Every everyday word has its plural, unless a test lists it as having none, and about 250 irregular forms are known. The other words' forms were only looked through.
 - None of about 100 slurs and obscenities is a word, and nor are their plurals.
-- The dealt bites are everyday words, and each deeper water is harder for a careless player.
+- Each deeper water is harder for a careless player.
 - The canvas shows the rows as they are. Through a whole Abyss meal, tests read from its pixels the letter, dots and gold of every tooth in all five rows, the number on every snack in the line, and which spares are lit. The snacks' pictures are only spot-checked, and the frames in the middle of an animation aren't read.
 - The necklace, on the shark and on the card, shows every fallen tooth, with its letter and its gold, in the order that they fell. Tests read the cord's pixels after each bite of an Abyss meal, and cards of 1 to 35 teeth. The card's pearls are spot-checked. Its title and words, and the small cards in Necklaces, aren't read.
-- Two tabs on one meal show the same bites and the same mark, whichever takes each step. If they save within a few milliseconds of each other, one save can be lost, and a browser that's killed can lose its last minute.
+- Two tabs on one meal show the same bites and the same no-hints pearl, whichever takes each step, and they agree on the trail and its marks. If they save within a few milliseconds of each other, one save can be lost, and a browser that's killed can lose its last minute.
 - A necklace that the browser refuses to save is tried again with the next save. One that's missing comes back when its finished meal is opened.
-- A tooth is at least 32 pixels wide in 55 windows, from 320 by 280 up. A window that's too short scrolls.
+- A tooth is at least 32 pixels wide in 55 windows, from 320 by 280 up. A window that's too short scrolls. At 360 by 640, 19 tried bites and ten words so far are one tap away, and the teeth don't move.
 - The controls, messages, counts, links and saving.
 
 Nothing tests how the sounds sound.
@@ -58,6 +64,7 @@ Nothing tests how the sounds sound.
 - **Stuck** means that no word fits the next snack. A jaw is **tight** if words fit, but no everyday word does. Both are announced at once, and play goes on from a tight one. Any other jaw that can't finish isn't announced.
 - A snack takes an exact length, a tooth gives one letter to a word, and a word may be used again. An empty column stays a gap.
 - Undo, "Go back" and the trail are free, but they don't take back a hint. Playing a finished meal again starts clean, with no trail and no marks.
+- Necklaces offers "Go on with this meal" if its unfinished attempt has a trail, even when no bite stands.
 - A meal keeps one necklace. When the ending shows one that differs from it, in its teeth, pearls or words, it says that the earlier one stays.
 - Meals lists the next meal in each of the waters, and today's catch. Any other unfinished meal keeps its bites, and its address leads back to it.
 - The gold teeth are F, J, K, Q, V, W, X and Z.
@@ -67,6 +74,7 @@ Nothing tests how the sounds sound.
 ## The trail, marks and going back
 - An attempt remembers every bite that was made from each jaw, even if it was taken back. Two jaws are the same if every column has the same teeth and wear. A save from before the trail has its bites as its trail.
 - **Tried here** lists the bites that were made from this jaw, latest first and once each. Pressing one spells it, and **Redo** makes the first. Pressing one of the **words so far** returns to just before it.
+- If two bites in Tried here spell one word, each also shows its teeth's places. A window with no room for the two lists beside the shark has them under the Trail button.
 - **Go back** is offered when the jaw is stuck, tight or marked, and no letter is picked. It lands at the latest earlier point from which everyday words alone can finish, and says so if no words can shed all the gold from there.
 - A jaw gets a **mark** when it's announced as stuck, when a hint says that no word can finish from it, or when "Go back" leaves it or passes over it. The mark is "dead end" if no built-in words can finish from it, and otherwise "needs a rarer word". Tried here and a word's preview show the mark of the jaw that the bite leads to.
 - A mark never lies. Only which jaws are marked is saved, and what a mark says is worked out again when it's shown. So it follows a change in the word lists, and a saved mark on a jaw that everyday words can finish isn't shown.
@@ -75,11 +83,11 @@ Nothing tests how the sounds sound.
 
 | In site/src | What it has |
 |-|-|
-| rules/ | The rules and their claims, with no vars or views. Start at game.stet. draft.stet grows the rows, and model.tests is the plain solver |
+| rules/ | The rules and their claims, with no vars or views. Start at game.stet. draft.stet grows the rows, trail.stet has the trail and the marks, and model.tests is the plain solver |
 | rules/words/ | The word lists. A meal is dealt from its name, so changing everyday.txt or the dealer can change every meal, and the pinned meals in the tests then fail. Add new words to other.txt, which dealing doesn't use, and coarse ones to the list in words.tests. Saved bites are kept only as far as they still fit |
 | art/ | Everything that's drawn on a canvas |
 | session.stet, saved.stet, effects.stet | The meal being played, what's stored, and the running animations |
 | reading.tests | Reads letters and numbers from the canvas, for planning.tests and necklace.tests. It needs DejaVu Sans as the system's font, and misreads Liberation Sans |
 | The rest | The views, their wording and the sounds |
 
-It uses Stet's look, dialogs and icons. It leaves out widgets/shortcuts, since the keys here spell words and aren't a list of commands, and widgets/toasts, since a stuck jaw's notice has to stay until it's dealt with.
+It uses Stet's look, dialogs and icons. It leaves out widgets/shortcuts, since the keys here spell words and aren't a list of commands, and widgets/toasts, since a stuck jaw's notice has to stay until it's dealt with. It leaves out extra/undo too, whose history is one line of steps, where the trail branches.
