@@ -66,7 +66,7 @@ Nothing tests how the sounds sound.
 - Undo, "Go back" and the trail are free, but they don't take back a hint. Playing a finished meal again starts clean, with no trail and no marks.
 - Necklaces offers "Go on with this meal" if its unfinished attempt has a trail, even when no bite stands.
 - A meal keeps one necklace. When the ending shows one that differs from it, in its teeth, pearls or words, it says that the earlier one stays.
-- Meals lists the next meal in each of the waters, and today's catch. Any other unfinished meal keeps its bites, and its address leads back to it.
+- Meals lists the next meal in each of the waters, and today's catch, and then the unfinished meals (below). One that isn't listed keeps its bites, and its address leads back to it.
 - The gold teeth are F, J, K, Q, V, W, X and Z.
 - There are about 15,000 words of three to six letters. The game keeps its own list, so it will lack some real ones.
 - A word that could be taken for a slur or an obscenity is left off the list, even if it has a harmless meaning too. It's unknown like any other, and a saved meal that used one opens just before that bite. A necklace that was earned with one stays as it is, with the word on its card. Mild words, such as IDIOT and BUM, are accepted.
@@ -77,7 +77,15 @@ Nothing tests how the sounds sound.
 - If two bites in Tried here spell one word, each also shows its teeth's places. A window with no room for the two lists beside the shark has them under the Trail button.
 - **Go back** is offered when the jaw is stuck, tight or marked, and no letter is picked. It lands at the latest earlier point from which everyday words alone can finish, and says so if no words can shed all the gold from there.
 - A jaw gets a **mark** when it's announced as stuck, when a hint says that no word can finish from it, or when "Go back" leaves it or passes over it. The mark is "dead end" if no built-in words can finish from it, and otherwise "needs a rarer word". Tried here and a word's preview show the mark of the jaw that the bite leads to.
+- On a marked jaw that's neither stuck nor tight, the page says "This jaw is a dead end." or "This jaw needs a rarer word." in place of the count of words or a lesson.
 - A mark never lies. Only which jaws are marked is saved, and what a mark says is worked out again when it's shown. So it follows a change in the word lists, and a saved mark on a jaw that everyday words can finish isn't shown.
+
+## Unfinished meals
+- A meal is **unfinished** if a bite was made in its current attempt, even one that was taken back, and a snack is left. Meals lists the ten that were played most recently, latest first. Older ones keep their progress, and move up when there's room.
+- Choosing a meal counts as playing it, and so does a bite, a step back or a hint. Just opening its address doesn't, and nor does clearing it.
+- No meal is listed twice, and a row's count is what its meal opens with.
+- **Clear** asks first, and then forgets the meal's bites, trail and marks. Meals stays open, with the same meal behind it. Clearing changes no other meal, and no necklace.
+- Clearing doesn't take back a hint, and its question says so if one was taken. Only playing a finished meal again does that.
 
 ## The code
 
