@@ -7,8 +7,10 @@ import ./trail { TrailButton, TrailLists }
 import ./wording
 
 pub view Controls() {
-  live detail = wording.detail(session.game, session.standing, session.is_jaw_tight)
-  live is_at_ease = session.standing == :playing and not session.is_jaw_tight
+  live detail =
+    wording.detail(session.game, session.standing, session.is_jaw_tight, session.jaw_mark)
+  live is_at_ease =
+    session.standing == :playing and not session.is_jaw_tight and session.jaw_mark is none
   live lesson = if saved.collection.souvenirs.is_empty() and @is_at_ease {
     wording.lesson(session.play.bites.size)
   } else {

@@ -131,3 +131,46 @@ test "a saved mark isn't shown on a jaw that everyday words can finish" {
   tab.click("Undo")
   expect tried(tab) == ["RAW"] and main_button(tab) == "Bite"
 }
+
+test "a jaw that needs a rarer word says so, unless it's tight or has a word to preview" {
+  set_time_limit(120s)
+  tab = open_game()
+  eat(tab, "raw led")
+  expect status(tab)[1].starts_with("The front teeth can spell")
+  eat(tab, "lady")
+  tab.click("Go back 2 bites")
+  tab.click("Redo")
+  expect status(tab)[1] == "This jaw needs a rarer word."
+  type_keys(tab, "lea")
+  expect status(tab)[1] == "This jaw needs a rarer word."
+  type_keys(tab, "d")
+  expect status(tab)[1].starts_with("LEAD drops")
+
+  tab.press("enter")
+  tab.click("Go back 2 bites")
+  for _ in 0..2 { tab.click("Redo") }
+  expect status(tab)[1] == "No everyday word fits, but 1 other does. Try plurals and endings."
+}
+
+test "a dead end says so, unless it's stuck" {
+  set_time_limit(120s)
+  tab = open_game("/?meal=lagoon-3")
+  eat(tab, "sea tea task")
+  stuck = status(tab)
+  tab.click("Go back 2 bites")
+  tab.click("Redo")
+  expect status(tab)[1] == "This jaw is a dead end."
+  tab.reload()
+  expect status(tab)[1] == "This jaw is a dead end."
+  tab.click("Redo")
+  expect status(tab) == stuck and stuck[0] == "Stuck jaw!"
+}
+
+test "a jaw's mark takes the place of a newcomer's lesson" {
+  tab = open_game("/?meal=wreck-37")
+  eat(tab, "kite")
+  expect status(tab)[1].starts_with("A tooth with no dots drops")
+  tab.click("Hint")
+  tab.press("escape")
+  expect status(tab)[1] == "This jaw is a dead end."
+}

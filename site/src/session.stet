@@ -27,8 +27,9 @@ pub live trail = @play.trail
 pub live tried = @trail.tried_at(@game)
 pub live standing = standing_of(@game)
 pub live is_jaw_tight = is_tight(@game)
+pub live jaw_mark = @trail.mark_at(@game)
 
-live needs_a_way_out = @standing == :stuck or @is_jaw_tight or @trail.mark_at(@game) is not none
+live needs_a_way_out = @standing == :stuck or @is_jaw_tight or @jaw_mark is not none
 
 // How many bites to keep, when the player needs to go back.
 pub live way_back: Int? = if @needs_a_way_out and @play.picks.is_empty() {

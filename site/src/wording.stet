@@ -21,7 +21,7 @@ pub fn headline(game: Game, standing: Standing) -> Text {
   "Bite the {snack.name} with {snack.length} letters"
 }
 
-pub fn detail(game: Game, standing: Standing, is_tight: Bool) -> Text {
+pub fn detail(game: Game, standing: Standing, is_tight: Bool, mark: Mark?) -> Text {
   snack = game.snacks.first() else return "{teeth(game.necklace.size)} for your necklace."
   if standing == :stuck {
     return "The front teeth spell no {snack.length}-letter word for the {snack.name}."
@@ -33,7 +33,11 @@ pub fn detail(game: Game, standing: Standing, is_tight: Bool) -> Text {
     return "No everyday word fits, but {others}. Try plurals and endings."
   }
 
-  "The front teeth can spell {count.with_noun("word", "words")} of that length."
+  match mark {
+    some(:dead_end) => "This jaw is a dead end."
+    some(:needs_a_rarer_word) => "This jaw needs a rarer word."
+    none => "The front teeth can spell {count.with_noun("word", "words")} of that length."
+  }
 }
 
 // What biting with the word that's spelled would do to the jaw, if it's a word.
