@@ -4,6 +4,7 @@ import ./game { has_no_gold }
 import ./play { Play }
 import ./teeth { Letter }
 import ./waters { MealName, Waters }
+import ./words { is_word }
 
 pub data Souvenir {
   name: MealName,
@@ -101,6 +102,11 @@ pub fn Collection.has(self, name: MealName) -> Bool { @souvenirs.any(kept => kep
 // Whether this necklace's meal has a different one here.
 pub fn Collection.has_another(self, souvenir: Souvenir) -> Bool {
   @souvenirs.any(kept => kept.name == souvenir.name and kept != souvenir)
+}
+
+// The meals whose necklaces were earned with a word that's no longer built in.
+pub fn Collection.meals_with_dropped_words(self) -> List<MealName> {
+  @souvenirs.filter(kept => kept.words.any(word => not is_word(word))).map(kept => kept.name)
 }
 
 // The first meal in these waters that hasn't been finished.
