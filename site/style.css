@@ -200,6 +200,25 @@ dialog button:not(.primary, .ghost, .plain) { color: inherit; background: #fffff
 .waters .abyss { --from: #0a0d2e; --to: #3b2a7a }
 .waters .daily { --from: #55449a; --to: #f2a07b }
 
+.unfinished h3 { margin: 0 0 0.5rem; font-size: 1.05rem; font-weight: 800 }
+.unfinished ol { display: grid; gap: 0.4rem; margin: 0; padding: 0; list-style: none }
+.unfinished li { display: flex; gap: 0.4rem; margin: 0 }
+
+.go-on {
+  display: grid;
+  flex: 1;
+  justify-content: start;
+  gap: 0;
+  padding: 0.4rem 1rem;
+  border-radius: 14px;
+  text-align: left;
+  color: inherit;
+  background: #ffffff1a;
+}
+
+.go-on small { color: #bfe0ee }
+.unfinished button:hover { background: #ffffff30 }
+
 .gallery { display: grid; grid-template-columns: repeat(auto-fill, minmax(9rem, 1fr)); gap: 0.7rem }
 .gallery button { padding: 0 }
 

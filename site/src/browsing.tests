@@ -47,3 +47,6 @@ pub fn tried(tab: BrowserTab) -> List<Text> {
     at => tab.name_of(css(".tried li:nth-child({at + 1}) button")),
   )
 }
+
+// The rows under Unfinished, while Meals is open.
+pub fn unfinished(tab: BrowserTab) -> List<Text> { tab.texts(css(".unfinished .go-on")) }

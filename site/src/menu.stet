@@ -7,6 +7,7 @@ import ./rules/waters { MealName, Waters, daily_catch }
 import ./saved
 import ./session
 import ./sheets { SheetHeading }
+import ./unfinished { UnfinishedList }
 import ./wording
 
 pub view Menu() {
@@ -20,6 +21,7 @@ pub view Menu() {
       }
       if @today is some(day) { <MealButton name={daily_catch(day)}/> }
     </div>
+    <UnfinishedList/>
   </Dialog>
 }
 

@@ -1,6 +1,6 @@
 // What a player sees of the word list, in real meals.
 import test_tabs { BrowserTab, css, open_blank_tab }
-import ./browsing { columns, eat, open_game, status, type_keys }
+import ./browsing { columns, eat, open_game, status, type_keys, unfinished }
 
 with test_tabs
 
@@ -72,6 +72,9 @@ test "a meal that was finished with a coarse word opens before it, and keeps its
     + `"has_all_gold":true,"is_unaided":true}`
   tab = open_saved(name, bites, souvenirs: souvenir)
   expect tab.texts(css(".eaten li")) == ["LAWN", "LAW", "RANCH", "WORN"]
+  tab.click("Meals")
+  expect unfinished(tab) == ["Wreck 52 4 of 8 snacks"]
+  tab.click("Close")
   tab.click("Undo")
   tab.click("Necklaces")
   expect tab.is_visible("Wreck 52, 3 pearls: L A W N C H O C K T W R")
