@@ -1,4 +1,5 @@
 // A word game in which a shark's teeth are the letters.
+import widgets/dialog
 import ./controls { Controls }
 import ./ending { Ending }
 import ./header { Header }
@@ -6,6 +7,7 @@ import ./help { Help }
 import ./menu { Gallery, Menu }
 import ./rules/advice { advise }
 import ./rules/play { Play }
+import ./saved
 import ./session
 import ./sheets
 import ./stage { Picture, Stage }
@@ -13,6 +15,9 @@ import ./trail { TrailSheet }
 
 // No handler can give a hint without first marking the meal as hinted.
 claim before advise(_) { Play.note_hint called }
+
+// No meal is cleared without asking.
+claim before saved.clear_meal(_) { dialog.confirm returned true }
 
 view Page() {
   <main class="game dark" on.keydown={press_key(event)}>
@@ -28,6 +33,7 @@ view Page() {
       some(:trail) => <TrailSheet/>
       none => {}
     }
+    <dialog.ConfirmDialog/>
   </main>
 }
 

@@ -50,3 +50,8 @@ pub fn tried(tab: BrowserTab) -> List<Text> {
 
 // The rows under Unfinished, while Meals is open.
 pub fn unfinished(tab: BrowserTab) -> List<Text> { tab.texts(css(".unfinished .go-on")) }
+
+pub fn clear(tab: BrowserTab, title: Str) {
+  tab.click("Clear {title}")
+  tab.click("Clear")
+}

@@ -3,6 +3,7 @@ import storage
 import ./rules/attempts { Attempts, attempt_of }
 import ./rules/play { Play }
 import ./rules/souvenir { Collection, souvenir_of }
+import ./rules/waters { MealName }
 
 live necklaces = storage.slot("necklaces", Collection())
 live progress = storage.slot("attempts", Attempts {})
@@ -23,6 +24,15 @@ pub fn keep_progress(play: Play) {
   keep_necklaces(play)
   attempt = attempt_of(play)
   @progress.change(it => it.record(attempt))
+}
+
+pub fn clear_meal(name: MealName) {
+  // Like any save, this tries again with the necklaces that the browser refused.
+  if @necklaces.has_failed {
+    @necklaces.change(_ => {})
+  }
+
+  @progress.change(it => it.clear(name))
 }
 
 pub fn toggle_sound() { @muted.set(not @is_muted) }

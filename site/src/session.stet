@@ -2,8 +2,9 @@
 import router
 import ./effects
 import ./rules/advice { advise, is_gold_out_of_reach, last_hope, letters_to_reveal }
-import ./rules/attempts { attempt_of }
+import ./rules/attempts { Attempts, attempt_of }
 import ./rules/play { Play }
+import ./rules/souvenir { Collection }
 import ./rules/standing { is_tight, standing_of }
 import ./rules/waters { MealName, read_slug }
 import ./saved
@@ -126,6 +127,17 @@ fn serve(take play: Play) {
   saved.keep_progress(@play)
 }
 
+pub fn clear_meal(name: MealName) {
+  // It gives no meal a necklace, and doesn't count as playing one.
+  claim Collection.keep never called and Attempts.record never called
+
+  saved.clear_meal(name)
+  if name == @play.meal.name {
+    @play = saved.attempts.resume(name)
+    forget_last_jaw()
+  }
+}
+
 // Another tab may play this meal too. A jaw that fell behind would be saved over its bites.
 task follow_other_tabs {
   restart on saved.attempts
@@ -141,11 +153,15 @@ task follow_other_tabs {
   }
 }
 
-// Forgets all that was about the jaw that's just been replaced.
 fn start_afresh() {
+  forget_last_jaw()
+  sheets.close()
+}
+
+// Forgets all that was about the jaw that's just been replaced.
+fn forget_last_jaw() {
   @remark = none
   effects.settle()
-  sheets.close()
 }
 
 pub fn hint() {

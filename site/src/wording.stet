@@ -10,6 +10,7 @@ import ./rules/waters { Waters }
 
 pub const dead_end = "There are words to spell, but none that can finish this meal."
 pub const gold_out_of_reach = "Some gold is out of reach from here."
+pub const hint_outlasts_clearing = "You took a hint, so the no-hints pearl stays missed."
 pub const spares_must_wait = "Spares can't be used until the teeth above them drop."
 const meal_is_over = "There's nothing left to eat."
 

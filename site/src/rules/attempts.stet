@@ -34,6 +34,29 @@ pub fn Attempts.record(edit self, attempt: Attempt) {
   @all.push(attempt)
 }
 
+// Forgets how far a meal got, but not that a hint was taken. The attempt keeps its place, so the
+// latest meal stays the latest, and another tab that shows this one finds it as dealt.
+pub fn Attempts.clear(edit self, name: MealName) {
+  claim @all.size == old @all.size
+  claim every at, before in old @all {
+    after = @all[at]
+    if before.name == name {
+      after.name == name
+        and after.is_hinted == before.is_hinted
+        and after.bites.is_empty()
+        and after.trail.is_empty()
+    } else {
+      identical(after, before)
+    }
+  }
+
+  for edit attempt in @all {
+    if attempt.name == name {
+      attempt = Attempt { name, bites: [], is_hinted: attempt.is_hinted }
+    }
+  }
+}
+
 pub fn Attempts.at(self, name: MealName) -> Attempt? {
   @all.first_where(saved => saved.name == name)
 }
