@@ -162,6 +162,7 @@ dialog.trail-sheet { border-radius: 22px 22px 0 0 }
 dialog.trail-sheet .trail button { min-height: 2.5rem }
 dialog.roomy { width: min(48rem, 100vw - 1.5rem); max-width: none }
 dialog button:not(.primary, .ghost, .plain) { color: inherit; background: #ffffff1a; border-color: transparent }
+dialog button.danger { color: #ffe3ea; background: #8c1c40 }
 .sheet-heading { display: flex; flex-wrap: nowrap; align-items: center; justify-content: space-between }
 .sheet-heading h2 { font-size: 1.35rem; font-weight: 800 }
 
@@ -209,7 +210,7 @@ dialog button:not(.primary, .ghost, .plain) { color: inherit; background: #fffff
   flex: 1;
   justify-content: start;
   gap: 0;
-  padding: 0.4rem 1rem;
+  padding: 0.4rem 0.25rem 0.4rem 1rem;
   border-radius: 14px;
   text-align: left;
   color: inherit;

@@ -1,6 +1,6 @@
 // The trail in a small window.
 import test_tabs { BrowserTab, css, role }
-import ./browsing { eat, open_game, status, type_keys }
+import ./browsing { clear, eat, open_game, status, type_keys, unfinished }
 
 with test_tabs
 
@@ -92,4 +92,41 @@ test "a tight jaw's notice and a long warning fit a phone, and don't move the te
     and status(tab)[1].ends_with(", and leaves 1 gap. That needs a rarer word.")
   expect tab.bounding_boxes(css(".tooth")) == teeth
   expect is_within(tab, css(".moves button, .open-trail"), F64(width), F64(height))
+}
+
+test "ten unfinished meals can be reached, and an older one moves up when there's room" {
+  set_time_limit(300s)
+  tab = open_phone("/", 360, 640)
+  for at, word in "wed now yak tax van kid ivy saw far yak dew".words().list() {
+    tab.visit("/?meal=lagoon-{at + 1}")
+    eat(tab, word)
+  }
+
+  tab.click("Meals")
+  expect unfinished(tab) == [11, 10, 9, 8, 7, 6, 5, 4, 3, 2].map(n => "Lagoon {n} 1 of 4 snacks")
+  for row in 1..=10 {
+    tab.click("Clear Lagoon {12 - row}")
+    expect tab.is_visible("Clear Lagoon {12 - row}?")
+    tab.click("Keep")
+    expect is_within(tab, css(".unfinished li:nth-child({row}) button"), 360.0, 640.0)
+    expect not tab.overflows_horizontally(css("html"))
+    expect not tab.overflows_horizontally(role(:dialog, "Meals"))
+  }
+
+  clear(tab, "Lagoon 5")
+  expect unfinished(tab) == [11, 10, 9, 8, 7, 6, 4, 3, 2, 1].map(n => "Lagoon {n} 1 of 4 snacks")
+  tab.click("Lagoon 1 1 of 4 snacks")
+  tab.click("Trail")
+  expect tab.texts(css("dialog .eaten button")) == ["WED"]
+}
+
+test "a double tap on Clear or Keep doesn't also choose the meal that was under it" {
+  tab = open_phone("/?meal=lagoon-3", 360, 640)
+  eat(tab, "yet")
+  for button in ["Meals", "Clear Lagoon 3"] { tab.click(button) }
+  answer = each("Clear", "Keep")
+  pressed = tab.bounding_box(answer)
+  expect tab.bounding_boxes(css(".waters button")).any(box => box.overlaps(pressed))
+  tab.double_click(answer)
+  expect tab.is_visible("Where to eat?") and tab.address() == "/?meal=lagoon-3"
 }

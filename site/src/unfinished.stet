@@ -43,7 +43,7 @@ view UnfinishedRow(meal: UnfinishedMeal) {
     <button class="plain go-on" on.click={session.open(meal.name)}>
       <strong>{meal.name.title()}</strong> " " <small>"{meal.eaten} of {meal.snacks} snacks"</small>
     </button>
-    <button class="clear" aria-label="Clear {meal.name.title()}" on.click={@is_asking = true}>
+    <button aria-label="Clear {meal.name.title()}" on.click={@is_asking = true}>
       "Clear"
     </button>
   </li>
