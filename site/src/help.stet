@@ -42,6 +42,10 @@ pub view Help() {
       <kbd>"Esc"</kbd> " clears. If two teeth have the same letter, typing takes the left one, and "
       <kbd>"1"</kbd> " to " <kbd>"7"</kbd> " pick a tooth by its place."
     </p>
+    <p>
+      "Meals lists the last ten that you left half eaten, under Unfinished. Press one to go on with"
+      " it, or Clear to forget its bites, trail and marks. Clearing doesn't take back a hint."
+    </p>
     <p>"To share a meal, choose it from Meals and send the page's address."</p>
   </Dialog>
 }

@@ -43,8 +43,6 @@ view UnfinishedRow(meal: UnfinishedMeal) {
     <button class="plain go-on" on.click={session.open(meal.name)}>
       <strong>{meal.name.title()}</strong> " " <small>"{meal.eaten} of {meal.snacks} snacks"</small>
     </button>
-    <button aria-label="Clear {meal.name.title()}" on.click={@is_asking = true}>
-      "Clear"
-    </button>
+    <button aria-label="Clear {meal.name.title()}" on.click={@is_asking = true}>"Clear"</button>
   </li>
 }
