@@ -2,9 +2,8 @@
 import router
 import ./effects
 import ./rules/advice { advise, is_gold_out_of_reach, last_hope, letters_to_reveal }
-import ./rules/attempts { Attempts, attempt_of }
+import ./rules/attempts { attempt_of }
 import ./rules/play { Play }
-import ./rules/souvenir { Collection }
 import ./rules/standing { is_tight, standing_of }
 import ./rules/waters { MealName, read_slug }
 import ./saved
@@ -128,9 +127,6 @@ fn serve(take play: Play) {
 }
 
 pub fn clear_meal(name: MealName) {
-  // It gives no meal a necklace, and doesn't count as playing one.
-  claim Collection.keep never called and Attempts.record never called
-
   saved.clear_meal(name)
   if name == @play.meal.name {
     @play = saved.attempts.resume(name)

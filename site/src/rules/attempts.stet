@@ -50,6 +50,11 @@ pub fn Attempts.clear(edit self, name: MealName) {
     }
   }
 
+  // The meal then opens as it was dealt, with nothing tried and nothing marked.
+  claim if @resume(name) returns play {
+    play.game == play.meal.start and play.bites.is_empty() and play.trail.is_empty()
+  }
+
   for edit attempt in @all {
     if attempt.name == name {
       attempt = Attempt { name, bites: [], is_hinted: attempt.is_hinted }
@@ -78,6 +83,14 @@ spec fn is_resumed(attempts: Attempts, play: Play) -> Bool {
 
 pub fn Attempts.resume(self, name: MealName) -> Play {
   claim result.meal.name == name and is_resumed(self, result)
+  claim if result.bites.is_empty() {
+    result.game == result.meal.start
+      and if @at(name) is some(saved) {
+        identical(result.trail, saved.trail)
+      } else {
+        result.trail.is_empty()
+      }
+  }
 
   attempt = @at(name) else return Play(Meal(name))
 
@@ -86,6 +99,9 @@ pub fn Attempts.resume(self, name: MealName) -> Play {
   if attempt.is_hinted { play.note_hint() }
   for at, picks in attempt.bites {
     invariant play.bites == attempt.bites[..at]
+    invariant if at == 0 {
+      play.game == play.meal.start and identical(play.trail, attempt.trail)
+    }
 
     if play.game.refusal(picks) is not none { break }
     play.spell(picks) catch _ { panic("a bite can always be spelled") }
