@@ -2,7 +2,7 @@
 
 A word game, drawn on a 2D canvas. A shark's teeth are letters, and you bite each passing snack by spelling a word of the right length from the front row. Every use wears a tooth until it drops, and the spare below it moves up. So you wear out awkward letters on purpose, and try not to run out of vowels. The fallen teeth become a necklace, which you can save as a picture.
 
-Tap the teeth or type, and press Bite or Enter. The dots on a tooth are the bites that it has left. The game remembers what you've tried from each jaw, and marks the traps that you've found. There are four waters of numbered meals, each harder than the last, and a daily catch. A meal has three pearls: one for finishing, one for shedding every gold tooth, and one for taking no hints. Progress and necklaces are kept in the browser, and an address such as `/?meal=reef-12` opens the same meal for anyone.
+Tap the teeth or type, and press Bite or Enter. The dots on a tooth are the bites that it has left. The game remembers what you've tried from each jaw, and marks the traps that you've found. There are four waters of numbered meals, each harder than the last, and a daily catch. A meal has three pearls: one for finishing, one for shedding every gold tooth, and one for taking no hints. Progress and necklaces are kept in the browser, Meals lists what you've left half eaten, and an address such as `/?meal=reef-12` opens the same meal for anyone.
 
     stet run --watch    # serves it at http://127.0.0.1:8080
     stet test           # needs Node 22.15 or later, and Chromium
@@ -30,6 +30,9 @@ It's written in Stet, whose pages are experimental. It has only been tried in Ch
 - The page never asks for a hint without first noting that an attempt was hinted. Spelling, biting, undoing and going back don't change whether it was. That it's noted for the attempt on the screen, and saved, is only tested.
 - A loaded meal is hinted just if the saved one was. It has all of the saved trail and marks, and just the saved bites, up to the first that the rules refuse. Playing a meal again starts a new attempt, with an empty trail, only if the saved one is finished, and otherwise goes on with it.
 - Recording one meal's progress leaves every other meal's as it was.
+- The Unfinished list has at most ten meals, and none twice, whatever was saved. Each is unfinished when it's loaded, and has just the counts that it's loaded with. That none is left out, and their order, are only tested.
+- Clearing a meal leaves every other meal's progress as it was, and in the same order. The cleared one loads as it was dealt, with an empty trail and no marks, and is hinted just if it was before. That the necklaces don't change is only tested.
+- The page never clears a meal without a yes to a question. That it's the meal in the question is only tested.
 - A souvenir has its meal's name and necklace. It has one pearl for finishing, one just if no gold tooth is left in any row, and one just if no hint was taken.
 - A meal's first necklace is added to the collection. A later one replaces it just if it has every pearl that the kept one has, and either another pearl or more teeth. Pearls from different attempts aren't added together, and no other necklace changes at all.
 - Nothing that's done to a collection loses a meal's necklace or any of its pearls. That the page saves that same collection, and loads it again, is only tested.
@@ -45,7 +48,8 @@ The proofs are about calls that return, and stop at the rules' answers. Which wo
 - The page announces a stuck jaw with the bite that causes it, without waiting for the animation, and again after a reload. That's tried on 18 jaws from all the waters, stuck after three to nine bites, and so is where "Go back" lands.
 - The search behind Hint, the marks and "Go back" misses no route, with all the words or just the everyday ones, and a hint prefers everyday words. They're compared with a plain solver at every point of 600 games of 30 real meals, up to ten snacks and six letters. The search is also compared with trying every bite on 200 small jaws.
 - Tried here agrees with a plain log of every bite, through 350 bites in each of ten meals. Just the right jaws are marked, and each mark agrees with the plain solver, in 15 meals. So does a saved mark on any jaw of three Lagoon meals.
-- The page announces a tight jaw, offers "Go back" when it should, marks a jaw that a hint gives up on, and shows the marks in Tried here and the preview.
+- The page announces a tight jaw, offers "Go back" when it should, marks a jaw that a hint gives up on, and shows the marks in Tried here, the preview and the message on a marked jaw.
+- Meals shows the unfinished meals, and follows another tab's bites. Clearing changes no stored necklace, leaves Meals open, and reaches a second tab. At 360 by 640, all ten rows and their Clear buttons can be reached.
 - A name always deals the same meal. The first 100 meals of each of the four waters, every daily catch of 2027 and the list of everyday words are pinned. Six meals, at least one of each kind, are also checked in the browser, along with a game that was saved by the first version.
 - The preview's sentence says what the bite then does, in 400 games.
 - Every everyday word has its plural, unless a test lists it as having none, and about 250 irregular forms are known. The other words' forms were only looked through.
@@ -84,6 +88,7 @@ Nothing tests how the sounds sound.
 - A meal is **unfinished** if a bite was made in its current attempt, even one that was taken back, and a snack is left. Meals lists the ten that were played most recently, latest first. Older ones keep their progress, and move up when there's room.
 - Choosing a meal counts as playing it, and so does a bite, a step back or a hint. Just opening its address doesn't, and nor does clearing it.
 - No meal is listed twice, and a row's count is what its meal opens with.
+- A meal that was finished with a word that has since been dropped is unfinished again. It's listed at once if its necklace has such a word, and otherwise once it's played, since opening every finished meal would make Meals slow.
 - **Clear** asks first, and then forgets the meal's bites, trail and marks. Meals stays open, with the same meal behind it. Clearing changes no other meal, and no necklace.
 - Clearing doesn't take back a hint, and its question says so if one was taken. Only playing a finished meal again does that.
 
@@ -91,7 +96,7 @@ Nothing tests how the sounds sound.
 
 | In site/src | What it has |
 |-|-|
-| rules/ | The rules and their claims, with no vars or views. Start at game.stet. draft.stet grows the rows, trail.stet has the trail and the marks, and model.tests is the plain solver |
+| rules/ | The rules and their claims, with no vars or views. Start at game.stet. draft.stet grows the rows, trail.stet has the trail and the marks, unfinished.stet lists the half-eaten meals, and model.tests is the plain solver |
 | rules/words/ | The word lists. A meal is dealt from its name, so changing everyday.txt or the dealer can change every meal, and the pinned meals in the tests then fail. Add new words to other.txt, which dealing doesn't use, and coarse ones to the list in words.tests. Saved bites are kept only as far as they still fit |
 | art/ | Everything that's drawn on a canvas |
 | session.stet, saved.stet, effects.stet | The meal being played, what's stored, and the running animations |
