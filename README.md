@@ -14,35 +14,50 @@ It's written in Stet, whose pages are experimental. It has only been tried in Ch
 ## The rules that it keeps
 
 ### Proved
+The proofs cover the answers that the rules give, and don't show that an answer always comes. Four things behind them are only tested:
+- which words are built in, and which of those are *everyday* words, the common ones that meals are planned with;
+- what the page does with an answer, and how it words it;
+- saving in the browser, and reading it back;
+- that the *search*, which looks for a way to finish a meal, never misses one.
+
+**Biting**
 - A bite is accepted just when it's a built-in word of exactly the snack's length, with a different front tooth for each letter. A refused bite changes nothing.
 - Each tooth used loses exactly one point of wear, and no other tooth changes. One that's worn out is replaced by the next in its own column, and the rest keep their order.
-- The necklace gains just the teeth that dropped, in the word's order. A bite never changes how many teeth there are in the jaw and on the necklace together.
-- A jaw counts as stuck just when there's a snack left and no bite would be accepted. It counts as tight just when some bite would be, but none that's an everyday word.
-- After any mix of bites, undoing, redoing, going back and loading a saved meal, the jaw and the necklace are what the bites that stand make of the jaw that was dealt.
+- The necklace gains just the teeth that dropped, in the word's order. No tooth goes missing or comes from nowhere.
+- A jaw is stuck just when there's a snack left and no bite would be accepted. It's tight just when some word fits, but no everyday word does.
+- However you bite, undo, redo, go back or load a meal, the jaw and the necklace are what you'd get by making the words so far from the start.
 - Spelling a word changes nothing but the word.
-- The teeth, spares and gaps that are worked out for a word's preview are those of its bite. Putting them into a sentence is only tested.
-- A hint's word would be accepted, and starts a route that finishes the meal, with all the gold if the hint says so.
-- After "Go back", everyday words can finish the meal. It marks the jaw that it leaves and each one that it passes over.
-- A hint gives up on the gold or on the meal, and some gold counts as out of reach after "Go back", only if a search with every built-in word finds no route. "Go back" passes over a point only if a search with the everyday words finds none. That the search misses none is only tested.
-- Whatever was saved, a mark is "dead end" only if the search with every built-in word finds no route. It's "needs a rarer word" only if there is a route, and the search with the everyday words finds none. That there's then truly none rests on the same tested search.
-- A bite becomes the first in Tried here for the jaw that it was made from. Tried here has no bite twice, and none that the rules refuse. Nothing that's done to a trail forgets a bite or a mark. The order of the rest of the list, and that the trail tells jaws apart just as their teeth do, are only tested.
-- A bite marks the jaw that it leads to if that's stuck, and otherwise marks nothing. Undo leaves the trail and its marks as they were.
-- The page never asks for a hint without first noting that an attempt was hinted. Spelling, biting, undoing and going back don't change whether it was. That it's noted for the attempt on the screen, and saved, is only tested.
-- A loaded meal is hinted just if the saved one was. It has all of the saved trail and marks, and just the saved bites, up to the first that the rules refuse. Playing a meal again starts a new attempt, with an empty trail, only if the saved one is finished, and otherwise goes on with it.
-- Recording one meal's progress leaves every other meal's as it was.
-- The Unfinished list has at most ten meals, and none twice, whatever was saved. Each is unfinished when it's loaded, and has just the counts that it's loaded with. That none is left out, and their order, are only tested.
-- Clearing a meal leaves every other meal's progress as it was, and in the same order. The cleared one loads as it was dealt, with an empty trail and no marks, and is hinted just if it was before. That the necklaces don't change is only tested.
-- The page never clears a meal without a yes to a question. That it's the meal in the question is only tested.
-- A souvenir has its meal's name and necklace. It has one pearl for finishing, one just if no gold tooth is left in any row, and one just if no hint was taken.
-- A meal's first necklace is added to the collection. A later one replaces it just if it has every pearl that the kept one has, and either another pearl or more teeth. Pearls from different attempts aren't added together, and no other necklace changes at all.
-- Nothing that's done to a collection loses a meal's necklace or any of its pearls. That the page saves that same collection, and loads it again, is only tested.
-- The next meal in some waters is the first that has no necklace.
+- A word's preview has the teeth that its bite would drop, the spares that would move up and the gaps that it would leave.
 
-The proofs are about calls that return, and stop at the rules' answers. Which words are built in or everyday, what the page does with those answers, and the browser's storage are only tested.
+**Hints, going back and the trail**
+- A hint gives up on the gold or on the meal only if the search finds no way with any built-in words. The same goes for the gold that's "out of reach" after "Go back".
+- "Go back" passes over a jaw only if the search finds no way to finish from it with everyday words. That it marks the jaws that it leaves and passes over is only tested.
+- Whatever was saved, a mark says "dead end" only if the search finds no way to finish, and "needs a rarer word" only if it finds one, but none with everyday words.
+- A bite marks the jaw that it leads to if that's stuck, and otherwise marks nothing.
+- A bite goes to the top of Tried here for the jaw that it was made from. That list has no bite twice, and none that the rules refuse. Its order below the top, and that each jaw has its own list, are only tested.
+- Biting and marking never forget a tried bite or a mark, and Undo leaves them as they were.
+- No hint is given without being noted, and spelling, biting, undoing and going back don't change that note. That it's noted for the meal on the screen is only tested.
+
+**Saved and unfinished meals**
+- A meal opens with its saved bites, up to the first that the rules refuse, and with all of its saved trail and marks. It counts as hinted just if it was saved that way.
+- Playing a meal again starts afresh only if it's finished, and otherwise goes on with it.
+- Recording one meal's progress leaves every other meal's as it was.
+- Whatever was saved, the Unfinished list has at most ten meals and none twice, and each row's count is what its meal opens with. Which meals belong in the list, and their order, are only tested.
+- A cleared meal opens as it was dealt, with no trail and no marks, and a hint that was taken still counts. Every other meal keeps its progress and its place in the order. That no necklace changes is only tested.
+- Clear does nothing without a yes to a question. That it clears the meal that was asked about is only tested.
+
+**Necklaces**
+- A finished meal's necklace has its fallen teeth. It has one pearl for finishing, one just if no gold tooth is left in any row, and one just if no hint was taken.
+- A meal's first necklace is added to the collection. A later one replaces it just if it has every pearl that the kept one has, and either another pearl or more teeth. Pearls from different attempts aren't added together, and no other necklace changes.
+- No rule takes a meal's necklace, or any of its pearls, out of the collection.
+- The next meal in each of the waters is the first that has no necklace.
 
 ### Checked on every call
-- The rows are grown alongside a sequence of bites. Before a meal is served, those bites are replayed by the real rules, and have to be everyday words that finish it and shed all its gold. It's proved that no meal can skip this check. That the dealer always passes it is only tested, on about 800 meals and on random numbers.
-- The route behind a hint, a mark or "Go back" is replayed in the same way, and an everyday route's words are looked up. The proofs that such a route finishes rest on that.
+For each of these, the game replays a list of bites by the real rules, and stops with an error if they don't do what's promised. It's proved that the check can't be skipped. That it always passes is only tested.
+- Every meal can be finished with everyday words, shedding all its gold. The rows are grown alongside those bites, and about 800 meals and some random ones are tested.
+- A hint's word is accepted, and starts a way to finish the meal, with all the gold unless the hint says otherwise.
+- After "Go back", everyday words can finish the meal.
+- Some words can finish from a jaw that "needs a rarer word".
 
 ### Only tested
 - The page announces a stuck jaw with the bite that causes it, without waiting for the animation, and again after a reload. That's tried on 18 jaws from all the waters, stuck after three to nine bites, and so is where "Go back" lands.
@@ -58,7 +73,7 @@ The proofs are about calls that return, and stop at the rules' answers. Which wo
 - The canvas shows the rows as they are. Through a whole Abyss meal, tests read from its pixels the letter, dots and gold of every tooth in all five rows, the number on every snack in the line, and which spares are lit. The snacks' pictures are only spot-checked, and the frames in the middle of an animation aren't read.
 - The necklace, on the shark and on the card, shows every fallen tooth, with its letter and its gold, in the order that they fell. Tests read the cord's pixels after each bite of an Abyss meal, and cards of 1 to 35 teeth. The card's pearls are spot-checked. Its title and words, and the small cards in Necklaces, aren't read.
 - Two tabs on one meal show the same bites and the same no-hints pearl, whichever takes each step, and they agree on the trail and its marks. If they save within a few milliseconds of each other, one save can be lost, and a browser that's killed can lose its last minute.
-- A necklace that the browser refuses to save is tried again with the next save. One that's missing comes back when its finished meal is opened.
+- A necklace that the browser refuses to save is tried again with the next save. One that's missing comes back when its finished meal is opened. But if another tab saves after the refusal, this tab's later saves can all be lost (bug 1 in REVIEWS.md).
 - A tooth is at least 32 pixels wide in 55 windows, from 320 by 280 up. A window that's too short scrolls. At 360 by 640, 19 tried bites and ten words so far are one tap away, and the teeth don't move.
 - The controls, messages, counts, links and saving.
 
