@@ -54,3 +54,49 @@ All but the last are gaps that README.md names.
 - With 1,500 finished meals, a bite and Meals each took about 0.1 s, and Necklaces took 5 s to open.
 
 I didn't try a killed browser, any other browser, the sounds or a screen reader.
+
+## 2027-01-09, second review, of e247fec
+
+Two more bugs, numbered on from the three above, which are still open. Neither loses saved work. Everything below was seen in the released page, in Chromium. Words are typed, and each case starts with nothing saved.
+
+### Bugs, worst first
+
+**4. A hint spells out a slur on its way to a harmless word.**
+
+Input: in Wreck 67, bite FLEE, FED, BLOCK, FLOP, BIKE, which are the hints' own words. Then press Hint four times.
+
+Right answer: no hint shows a slur. The owner's rule is that one is "never hinted", since children will play, and this one is on the game's own list of coarse words.
+
+What it did: it said "Try a word that starts with SPIC.", put those letters in the shark's mouth, and labelled the main button "Bite SPIC". The fifth press gives SPICE. Wreck 34 says "Try a word that starts with NIG." on the third press, after TOWN, URN, QUILT, TILE, LONE, WHOLE, WIG. The everyday words SPICY, ABOUT, ABOVE, TITLE and ASSIST also start with a word on that list.
+
+**5. After the browser's graphics are reset, the card goes blank, and "Save picture" saves an empty picture.**
+
+Input: in Lagoon 1, bite LED, DEW, DEER, LADY, and wait for the ending. Reset the graphics, as a driver's crash would. I used DevTools' `Browser.crashGpuProcess`, with Chromium drawing through SwiftShader. Then press "Save picture".
+
+Right answer: the card comes back, as the shark does, and the picture shows the necklace.
+
+What it did: the card stayed blank, and "Necklace from Lagoon 1.png" was saved with nothing in it and no warning. Closing the ending and opening it again brings the card back.
+
+### For the owner to decide
+
+- **The teeth themselves can spell a coarse word, and a daily catch does so on 2027-01-29.** No rule forbids it, and dealing those meals differently would break the rule that a name always deals the same meal.
+  - In that catch (`daily-20847`), the hints lead through LAWN, AWE, SWAN, SLEEK. The shark's cord then reads W A N K, and the card's necklace starts with it.
+  - The front row of the catch of 2027-03-26 (`daily-20903`) is dealt as R A P E K E V, with the K in gold. That of 2028-10-03 ends in G O O K, and Abyss 188's starts with J I S M.
+  - The whole necklace on the card is R A P E in Lagoon 86, after PET, ART, TAPE, TAPE. It's A N A L in Lagoon 138, after BAN, FAN, LANE, SALE.
+- **Typing the rest of a hinted word can get the jaw stuck.** In Reef 62, after TAX, TAPE, TAME, FED, Hint says "Try a word that starts with C." Type AMP and bite: "Stuck jaw!" The hint's word is CAMP too, but with the other A and the other P, and nothing says so. By my model, typing the hinted words leads to a dead end in 8 of the first 100 Abyss meals.
+- **On a phone, the ending opens under a finger that's going for "See your necklace".** At 360 by 640, finish Lagoon 1, and tap that button 1.9 seconds after the last bite. The tap lands on "Dive to the Reef", so Reef 1 opens and the card is hardly seen. The necklace is kept.
+- **A killed browser loses a necklace that it has just shown,** as README.md warns. I finished Lagoon 1, and Lagoon 2 eight seconds later, and killed Chromium 1, 3, 7, 15 and 30 seconds after that. Each time, Lagoon 2's necklace and all its bites were gone. After 70 seconds they were kept.
+
+### What I tried
+
+Apart from the above, none of this did harm.
+- Dealing the first 40,000 meals of each kind, in a native build of the rules. None stopped with an error, repeated another of its kind, or had an empty column or no gold. I searched the early ones' rows, necklaces and hints for coarse words.
+- The longest search after a first bite in 400 Abyss meals. Its hint took 0.05 s, with the processor slowed four times.
+- The saved pictures of a daily catch, Wreck 999999 and an Abyss meal with wide words.
+- Storage that's blocked outright, storage that another tab empties, a necklace replaced while another tab shows it, and a script that's slow to load.
+- Six locales, among them Thai, Persian and Arabic, in time zones from UTC-11 to UTC+14.
+- A whole Abyss meal by touch, turning the phone halfway. A long preview in six windows, larger text and forced colours. With forced colours the goals lose their pearls, but the game can be played.
+- The Tab order, the focus after a dialog or a button goes, and Enter held into the ending.
+- That sounds start, and that none does once sound is off. The page's memory stayed near 6 MB over 80 idle seconds.
+
+I didn't try any other browser, a real phone or a screen reader, and didn't listen to the sounds.
