@@ -1,7 +1,7 @@
 // Looks for ways to lose bites, the mark of a hint, or a necklace.
 import random
 import test_tabs { BrowserTab, css, open_blank_tab }
-import ./browsing { eat, open_game, type_keys }
+import ./browsing { eat, open_game, status, type_keys }
 
 with test_tabs
 
@@ -190,4 +190,44 @@ test "however a finished meal is opened, its necklace is in the collection" {
   tab.click("See your necklace")
   tab.click("Play Lagoon 2")
   expect necklaces_after_reload(tab) == ["Lagoon 1, 3 pearls: L D R A W E"]
+}
+
+test "after a refused necklace and another tab's, the next save keeps both and all that follows" {
+  set_time_limit(120s)
+  tab = open_game("/?meal=lagoon-1")
+  eat(tab, "led dew deer")
+  tab.set_storage_full(true)
+  eat(tab, "lady")
+  expect tab.is_visible("Your changes couldn't be saved on this device.")
+  tab.set_storage_full(false)
+  eat(open_game("/?meal=lagoon-3"), "yak key task east")
+  tab.click("See your necklace")
+  tab.click("Play Lagoon 2")
+  eat(tab, "now ton worn iron")
+  expect necklaces_after_reload(tab).sorted() == [
+    "Lagoon 1, 3 pearls: W D E E R L D Y",
+    "Lagoon 2, 3 pearls: T W O N I R O N",
+    "Lagoon 3, 3 pearls: Y K E A S T",
+  ]
+
+  for number in 1..=3 {
+    tab.visit("/?meal=lagoon-{number}")
+    expect status(tab)[0] == "Not a crumb left!"
+  }
+}
+
+test "after a refused bite and another tab's, the next save keeps both" {
+  set_time_limit(120s)
+  tab = open_game("/?meal=lagoon-1")
+  tab.set_storage_full(true)
+  eat(tab, "led")
+  tab.set_storage_full(false)
+  other = open_game("/?meal=reef-1")
+  eat(other, "hem")
+  other.close()
+  eat(tab, "dew deer")
+  tab.reload()
+  expect progress(tab) == ("LED DEW DEER", false)
+  tab.visit("/?meal=reef-1")
+  expect progress(tab) == ("HEM", false)
 }
