@@ -42,6 +42,7 @@ The proofs cover the answers that the rules give, and don't show that an answer 
 - A meal opens with its saved bites, up to the first that the rules refuse, and with all of its saved trail and marks. It counts as hinted just if it was saved that way.
 - Playing a meal again starts afresh only if it's finished, and otherwise goes on with it.
 - Recording one meal's progress leaves every other meal's as it was.
+- When a tab's unsaved changes are added to what's stored, a meal has the bites that the tab's last bite, step back or Clear left in it, and a meal that the tab didn't touch stays as it was. What becomes of hints and trails is only tested.
 - Whatever was saved, the Unfinished list has at most ten meals and none twice, and each row's count is what its meal opens with. Which meals belong in the list, and their order, are only tested.
 - A cleared meal opens as it was dealt, with no trail and no marks, and a hint that was taken still counts. Every other meal keeps its progress and its place in the order. That no necklace changes is only tested.
 - Clear does nothing without a yes to a question. That it clears the meal that was asked about is only tested.
@@ -50,6 +51,7 @@ The proofs cover the answers that the rules give, and don't show that an answer 
 - A finished meal's necklace has its fallen teeth. It has one pearl for finishing, one just if no gold tooth is left in any row, and one just if no hint was taken.
 - A meal's first necklace is added to the collection. A later one replaces it just if it has every pearl that the kept one has, and either another pearl or more teeth. Pearls from different attempts aren't added together, and no other necklace changes.
 - No rule takes a meal's necklace, or any of its pearls, out of the collection.
+- When a tab's unsaved necklaces are added to the stored ones, each of their meals has a necklace with at least as many pearls.
 - The next meal in each of the waters is the first that has no necklace.
 
 ### Checked on every call
@@ -73,7 +75,7 @@ For each of these, the game replays a list of bites by the real rules, and stops
 - The canvas shows the rows as they are. Through a whole Abyss meal, tests read from its pixels the letter, dots and gold of every tooth in all five rows, the number on every snack in the line, and which spares are lit. The snacks' pictures are only spot-checked, and the frames in the middle of an animation aren't read.
 - The necklace, on the shark and on the card, shows every fallen tooth, with its letter and its gold, in the order that they fell. Tests read the cord's pixels after each bite of an Abyss meal, and cards of 1 to 35 teeth. The card's pearls are spot-checked. Its title and words, and the small cards in Necklaces, aren't read.
 - Two tabs on one meal show the same bites and the same no-hints pearl, whichever takes each step, and they agree on the trail and its marks. If they save within a few milliseconds of each other, one save can be lost, and a browser that's killed can lose its last minute.
-- A necklace that the browser refuses to save is tried again with the next save. One that's missing comes back when its finished meal is opened. But if another tab saves after the refusal, this tab's later saves can all be lost (bug 1 in REVIEWS.md).
+- Once there's room, a tab's next save stores all that the browser refused, and keeps what other tabs saved meanwhile. Three tabs are compared with a plain model through two games in which the storage fills and empties. A necklace that's missing comes back when its finished meal is opened.
 - A tooth is at least 32 pixels wide in 55 windows, from 320 by 280 up. A window that's too short scrolls. At 360 by 640, 19 tried bites and ten words so far are one tap away, and the teeth don't move.
 - The controls, messages, counts, links and saving.
 
@@ -107,11 +109,16 @@ Nothing tests how the sounds sound.
 - **Clear** asks first, and then forgets the meal's bites, trail and marks. Meals stays open, with the same meal behind it. Clearing changes no other meal, and no necklace.
 - Clearing doesn't take back a hint, and its question says so if one was taken. Only playing a finished meal again does that.
 
+## When the browser refuses a save
+- The page says so, and play goes on. The tab keeps its bites, hints, Clears and necklaces, and tries them all again with each save, even that of the sound button. They're lost if it's closed or reloaded first.
+- Meanwhile it follows other tabs, except in a meal where it has a bite, a step back or a Clear to save.
+- If two tabs played one meal, the later save's bites, trail and marks stand, and a hint that either took counts. A tab that only chose the meal, or took a hint, leaves the other's bites alone.
+
 ## The code
 
 | In site/src | What it has |
 |-|-|
-| rules/ | The rules and their claims, with no vars or views. Start at game.stet. draft.stet grows the rows, trail.stet has the trail and the marks, unfinished.stet lists the half-eaten meals, and model.tests is the plain solver |
+| rules/ | The rules and their claims, with no vars or views. Start at game.stet. draft.stet grows the rows, trail.stet has the trail and the marks, unfinished.stet lists the half-eaten meals, changes.stet adds a tab's unsaved play to what's stored, and model.tests is the plain solver |
 | rules/words/ | The word lists. A meal is dealt from its name, so changing everyday.txt or the dealer can change every meal, and the pinned meals in the tests then fail. Add new words to other.txt, which dealing doesn't use, and coarse ones to the list in words.tests. Saved bites are kept only as far as they still fit |
 | art/ | Everything that's drawn on a canvas |
 | session.stet, saved.stet, effects.stet | The meal being played, what's stored, and the running animations |

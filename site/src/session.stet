@@ -15,7 +15,7 @@ pub var play =
   saved.attempts.resume(read_slug(router.query("meal") else "") else saved.attempts.latest())
 
 // The page may open on a finished meal whose necklace was never saved.
-task recover_necklace { saved.keep_necklaces(@play) }
+task recover_necklace { saved.keep_necklace(@play) }
 
 // What the page said about the player's last move, if that needed a reply.
 pub var remark: Text? = none

@@ -82,6 +82,25 @@ pub fn Collection.keep(edit self, souvenir: Souvenir) {
   if merit(souvenir) > merit(@souvenirs[at]) { @souvenirs[at] = souvenir }
 }
 
+pub fn Collection.with_all(self, earned: [Souvenir]) -> Collection {
+  // No pearl of the collection is lost, and no necklace that was earned is left out for a worse
+  // one.
+  claim every before in @souvenirs { result.souvenirs.any(kept => has_pearls_of(kept, before)) }
+  claim every souvenir in earned {
+    result.souvenirs.any(kept => kept.name == souvenir.name and kept.pearls() >= souvenir.pearls())
+  }
+
+  var all = copy self
+  for souvenir in earned { all.keep(souvenir) }
+  all
+}
+
+spec fn has_pearls_of(one: Souvenir, other: Souvenir) -> Bool {
+  one.name == other.name
+    and (if other.has_all_gold { one.has_all_gold })
+    and (if other.is_unaided { one.is_unaided })
+}
+
 // A better necklace has every pearl that the other has, and either another pearl or more teeth.
 pub spec fn is_better(one: Souvenir, other: Souvenir) -> Bool {
   has_every_pearl =
