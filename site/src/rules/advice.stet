@@ -26,6 +26,11 @@ pub fn advise(play: Play) -> Advice {
       })
   }
 
+  // From the start, the hints lead along the dealt route, whose necklace Meal vouches for.
+  claim if play.meal.route.starts_with(play.bites) {
+    result == :bite(play.meal.route[play.bites.size], true)
+  }
+
   // It gives up on the gold, or on the meal, only after a search with every built-in word.
   claim if result is :bite(_, false) { is_given_up(play.game, :finish_with_all_gold, :whole) }
   claim if result is :go_back(kept) {

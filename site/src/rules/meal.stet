@@ -2,9 +2,10 @@
 import random { Rng }
 import ./draft { Draft, draft_meal }
 import ./game { Game }
-import ./route { Route, is_everyday_route, reaches }
+import ./route { Route, follow, is_everyday_route, reaches }
 import ./sketch { Sketch }
 import ./waters { MealName, Waters }
+import ./words { coarse_words_in }
 
 const drafts_compared = 12
 const careless_players = 50
@@ -17,6 +18,14 @@ pub type Meal {
 }
   claim reaches(@start, @route, :finish_with_all_gold)
   claim is_everyday_route(@start, @route)
+  claim is_decent(@start, @route)
+
+// The front row has no coarse word in it, and the route's necklace none of four letters or more.
+fn is_decent(start: Game, route: Route) -> Bool {
+  end = follow(start, route) else return false
+  coarse_words_in(start.front_row()).is_empty()
+    and coarse_words_in(end.necklace).all(word => word.size < 4)
+}
 
 pub fn Meal.new(name: MealName) -> Meal {
   claim result.name == name

@@ -1,9 +1,11 @@
 import codec
 import sha256
 import time
+import ./advice { advise }
 import ./helpers { jaw_of, pinned_meals, snacks_of }
+import ./play { Play }
 import ./waters { MealNumber, daily_catch, read_slug }
-import ./words { everyday_words }
+import ./words { coarse_words, everyday_words }
 
 fn check_meal(name: MealName) {
   meal = Meal(name)
@@ -12,18 +14,30 @@ fn check_meal(name: MealName) {
   expect meal.start.snacks.map(snack => Int(snack.length)) == name.waters.courses()
   expect meal.start.gold_left() >= 1
 
-  var game = copy meal.start
+  var play = Play(meal)
   for picks in meal.route {
-    expect everyday_words.has(game.spelling(picks).utf8_lossy())
-    game.bite(picks)
+    expect advise(play) == :bite(picks, true)
+    play.spell(picks)
+    expect everyday_words.has(play.word())
+    play.bite()
   }
 
-  expect game.is_finished() and game.gold_left() == 0
+  expect play.game.is_finished() and play.game.gold_left() == 0
+
+  front_row = meal.start.columns.map(column => "{Char(column[0].letter)}").join("")
+  necklace = play.game.necklace.map(letter => "{Char(letter)}").join("")
+  expect coarse_words.filter(word => front_row.contains(word)) == []
+  expect coarse_words.filter(word => word.size >= 4 and necklace.contains(word)) == []
 }
 
-test "the first meals fit their waters, have gold, and are finished by everyday words" {
+test "the first meals fit their waters, have gold, spell nothing coarse, and can be finished" {
   waters = each(Waters.all)
-  for number in 1..=40 { check_meal(MealName { waters, number }) }
+  for number in 1..=100 { check_meal(MealName { waters, number }) }
+}
+
+test "so does every daily catch of 2027" {
+  first = each(20819, 20892, 20965, 21038, 21111)
+  for number in first..first + 73 { check_meal(MealName { waters: :daily, number }) }
 }
 
 test "so does a meal with any number" (waters: Waters, number: MealNumber) {

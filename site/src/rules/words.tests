@@ -37,20 +37,8 @@ test "an everyday word that takes -ES has that form too" {
   expect missing.is_empty()
 }
 
-// Each of these could be taken for a slur or an obscenity when it stands alone, as it does in a
-// hint or on a card, even if it has a harmless meaning too.
-const coarse_words = """
-  abo anal arse ass bimbo bint bitch boner boob bugger chink clit cock coolie coon crap
-  crappy cretin cum cunt dago darkie darky dick dildo dyke fag faggot fagot fanny floozy fuck
-  fucked fucker gimp gipsy gook gringo gyp gypsy harlot homo honky hooker horny hussy injun jap
-  jism jizz kaffir kike kraut lesbo limey midget minge mong negro nigga nigger nonce paki papist
-  pecker pikey piss pissed poof porn porno prick pussy queer quim retard sambo shag shat shit
-  shite shitty sissy skank slut slutty spaz spic spick spunk squaw tard tit titty tosser tranny
-  turd twat wank wanker wench whitey whore wog wop yid
-  """
-
 test "no slur or obscenity is a word, and nor is its plural" {
-  forms = read_words(coarse_words)
-    .flat_map(word => [word, if word.ends_with("S") { "{word}ES" } else { "{word}S" }])
+  forms =
+    coarse_words.flat_map(word => [word, if word.ends_with("S") { "{word}ES" } else { "{word}S" }])
   expect forms.filter(form => is_word(form)) == []
 }
