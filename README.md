@@ -15,7 +15,7 @@ It's written in Stet, whose pages are experimental. It has only been tried in Ch
 
 ### Proved
 The proofs cover the answers that the rules give, and don't show that an answer always comes. Four things behind them are only tested:
-- which words are built in, and which of those are *everyday* words, the common ones that meals are planned with;
+- which words are built in, which of those are *everyday* words, the common ones that meals are planned with, and which words are *coarse*;
 - what the page does with an answer, and how it words it;
 - saving in the browser, and reading it back;
 - that the *search*, which looks for a way to finish a meal, never misses one.
@@ -28,6 +28,9 @@ The proofs cover the answers that the rules give, and don't show that an answer 
 - However you bite, undo, redo, go back or load a meal, the jaw and the necklace are what you'd get by making the words so far from the start.
 - Spelling a word changes nothing but the word.
 - A word's preview has the teeth that its bite would drop, the spares that would move up and the gaps that it would leave.
+
+**Dealing**
+- No meal is dealt with a coarse word in its front row, and following the hints from the start makes no necklace with one of four letters or more. The dealer and the claim share the code that looks for those words, and it's only tested, on about 750 meals and some random ones.
 
 **Hints, going back and the trail**
 - A hint gives up on the gold or on the meal only if the search finds no way with any built-in words. The same goes for the gold that's "out of reach" after "Go back".
@@ -67,7 +70,7 @@ For each of these, the game replays a list of bites by the real rules, and stops
 - Tried here agrees with a plain log of every bite, through 350 bites in each of ten meals. Just the right jaws are marked, and each mark agrees with the plain solver, in 15 meals. So does a saved mark on any jaw of three Lagoon meals.
 - The page announces a tight jaw, offers "Go back" when it should, marks a jaw that a hint gives up on, and shows the marks in Tried here, the preview and the message on a marked jaw.
 - Meals shows the unfinished meals, and follows another tab's bites. Clearing changes no stored necklace, leaves Meals open, and reaches a second tab. At 360 by 640, all ten rows and their Clear buttons can be reached.
-- A name always deals the same meal. The first 100 meals of each of the four waters, every daily catch of 2027 and the list of everyday words are pinned. Six meals, at least one of each kind, are also checked in the browser, along with a game that was saved by the first version.
+- A name always deals the same meal. The first 100 meals of each of the four waters, every daily catch of 2027 and the lists of everyday and coarse words are pinned. Just eleven of those meals differ from the first version's, because they were coarse. Six meals, at least one of each kind, are also checked in the browser, along with a game that was saved by the first version.
 - The preview's sentence says what the bite then does, in 400 games.
 - Every everyday word has its plural, unless a test lists it as having none, and about 250 irregular forms are known. The other words' forms were only looked through.
 - None of about 100 slurs and obscenities is a word, and nor are their plurals.
@@ -92,6 +95,11 @@ Nothing tests how the sounds sound.
 - There are about 15,000 words of three to six letters. The game keeps its own list, so it will lack some real ones.
 - A word that could be taken for a slur or an obscenity is left off the list, even if it has a harmless meaning too. It's unknown like any other, and a saved meal that used one opens just before that bite. A necklace that was earned with one stays as it is, with the word on its card. Mild words, such as IDIOT and BUM, are accepted.
 
+## Coarse words in the teeth
+- Reading neighboring letters from left to right, a meal's front row, as dealt, has no coarse word in it. The necklace that comes of following the hints from the start has none of four letters or more.
+- **Later rows, and necklaces that are made in other ways, may still spell anything.**
+- A meal that would break this rule gets the dealer's next best jaw, the same for everyone. That's the one exception to a name always dealing the same meal. A necklace from the old deal stays in the collection, its saved bites stand as far as the rules accept them, and a hint still counts.
+
 ## The trail, marks and going back
 - An attempt remembers every bite that was made from each jaw, even if it was taken back. Two jaws are the same if every column has the same teeth and wear. A save from before the trail has its bites as its trail.
 - **Tried here** lists the bites that were made from this jaw, latest first and once each. Pressing one spells it, and **Redo** makes the first. Pressing one of the **words so far** returns to just before it.
@@ -105,7 +113,7 @@ Nothing tests how the sounds sound.
 - A meal is **unfinished** if a bite was made in its current attempt, even one that was taken back, and a snack is left. Meals lists the ten that were played most recently, latest first. Older ones keep their progress, and move up when there's room.
 - Choosing a meal counts as playing it, and so does a bite, a step back or a hint. Just opening its address doesn't, and nor does clearing it.
 - No meal is listed twice, and a row's count is what its meal opens with.
-- A meal that was finished with a word that has since been dropped is unfinished again. It's listed at once if its necklace has such a word, and otherwise once it's played, since opening every finished meal would make Meals slow.
+- A meal that was finished with a word that has since been dropped is unfinished again. It's listed at once if its necklace has such a word, and otherwise once it's played, since opening every finished meal would make Meals slow. One that's now dealt differently is also listed only once it's played.
 - **Clear** asks first, and then forgets the meal's bites, trail and marks. Meals stays open, with the same meal behind it. Clearing changes no other meal, and no necklace.
 - Clearing doesn't take back a hint, and its question says so if one was taken. Only playing a finished meal again does that.
 
@@ -119,7 +127,7 @@ Nothing tests how the sounds sound.
 | In site/src | What it has |
 |-|-|
 | rules/ | The rules and their claims, with no vars or views. Start at game.stet. draft.stet grows the rows, trail.stet has the trail and the marks, unfinished.stet lists the half-eaten meals, changes.stet adds a tab's unsaved play to what's stored, and model.tests is the plain solver |
-| rules/words/ | The word lists. A meal is dealt from its name, so changing everyday.txt or the dealer can change every meal, and the pinned meals in the tests then fail. Add new words to other.txt, which dealing doesn't use, and coarse ones to the list in words.tests. Saved bites are kept only as far as they still fit |
+| rules/words/ | The word lists. A meal is dealt from its name, so changing everyday.txt or the dealer can change every meal, and the pinned meals in the tests then fail. A word that's added to coarse.txt changes the meals that spell it. Add new words to other.txt, which dealing doesn't use. Saved bites are kept only as far as they still fit |
 | art/ | Everything that's drawn on a canvas |
 | session.stet, saved.stet, effects.stet | The meal being played, what's stored, and the running animations |
 | reading.tests | Reads letters and numbers from the canvas, for planning.tests and necklace.tests. It needs DejaVu Sans as the system's font, and misreads Liberation Sans |

@@ -107,3 +107,18 @@ test "a meal that opened before a coarse bite keeps its word when another tab sa
   eat(open_game("/?meal=lagoon-2"), "now")
   expect tab.texts(css(".moves .primary")) == ["Bite LOC"]
 }
+
+test "a meal that's dealt differently now keeps its necklace, and the bites that still fit" {
+  name = `{"waters":"reef","number":16}`
+  bites = "[[4,2,5],[0,2,1,5],[0,4,2,1],[3,1,6],[5,4,3,0],[6,0,1,3,5]]"
+  souvenir = `{"name":`
+    + name
+    + `,"necklace":[83,87,65,78,75,71,65,78,73,69],`
+    + `"words":["WAG","SANG","SWAN","INK","GAIN","UNTIE"],"has_all_gold":true,"is_unaided":true}`
+  tab = open_saved(name, bites, souvenirs: souvenir)
+  expect tab.is_visible("Reef 16") and tab.is_disabled("Undo")
+  tab.click("Hint")
+  tab.click("Necklaces")
+  expect tab.is_visible("Reef 16, 3 pearls: S W A N K G A N I E")
+  expect tab.stored(:local, "necklaces") == `{"souvenirs":[` + souvenir + "]}"
+}

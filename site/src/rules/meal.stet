@@ -22,7 +22,7 @@ pub type Meal {
 
 // The front row has no coarse word in it, and the route's necklace none of four letters or more.
 fn is_decent(start: Game, route: Route) -> Bool {
-  end = follow(start, route) else return false
+  end = follow(start, route) else panic("a draft's own bites were refused")
   coarse_words_in(start.front_row()).is_empty()
     and coarse_words_in(end.necklace).all(word => word.size < 4)
 }
@@ -39,15 +39,29 @@ pub fn Meal.new(name: MealName) -> Meal {
   Meal { name, start: best.start, route: best.route }
 }
 
+// Coarse drafts are passed over only after the ranking. Leaving one out sooner would draw another
+// in its place, and change meals whose best draft is decent.
 fn choose_draft(name: MealName) -> Draft {
-  var rng = random.stream(name.number, Int(name.waters)), drafts = List<(Int, Draft)>()
+  claim is_decent(result.start, result.route)
+
+  var rng = random.stream(name.number, Int(name.waters))
+  loop {
+    for draft in ranked_drafts(name.waters, edit rng) {
+      if is_decent(draft.start, draft.route) { return draft }
+    }
+  }
+}
+
+// The one that fits its waters best comes first.
+fn ranked_drafts(waters: Waters, edit rng: Rng) -> List<Draft> {
+  var drafts = List<(Int, Draft)>()
   while drafts.size < drafts_compared {
-    draft = draft_meal(name.waters, edit rng) else continue
-    drafts.push((misfit(draft.start, name.waters, edit rng), draft))
+    draft = draft_meal(waters, edit rng) else continue
+    drafts.push((misfit(draft.start, waters, edit rng), draft))
   }
 
   drafts.sort_by(((score, _)) => score)
-  drafts[0].1
+  drafts.map(((_, draft)) => draft)
 }
 
 // How far a jaw is from what its waters call for. Lower is better.
