@@ -62,6 +62,28 @@ test "the hints of 2027-01-29 don't hang a coarse word on the cord" {
   expect not tab.name_of(css("#picture")).contains("W A N K")
 }
 
+fn hints(tab: BrowserTab, presses: Int) -> List<Text> {
+  List.filled_by(presses, _ => {
+    tab.click("Hint")
+    status(tab)[1].replace("Try a word that starts with ", "")
+  })
+}
+
+test "a hint doesn't stop at a slur on its way to SPICE" {
+  tab = open_game("/?meal=wreck-67")
+  eat(tab, "flee fed block flop bike")
+  expect hints(tab, 4) == ["S.", "SP.", "SPI.", "Try SPICE."]
+}
+
+test "nor on its way to NIGHT, whoever spelled the first letters" {
+  tab = open_game("/?meal=wreck-34")
+  eat(tab, "town urn quilt tile lone whole wig")
+  expect hints(tab, 4) == ["N.", "NI.", "NIGH.", "Try NIGHT."]
+  tab.press("escape")
+  type_keys(tab, "ni")
+  expect hints(tab, 1) == ["NIGH."]
+}
+
 fn open_saved(name: Str, bites: Str, souvenirs: Str = "") -> BrowserTab {
   tab = open_blank_tab()
   tab.set_frame_rate(4)
