@@ -2,6 +2,7 @@
 import ./game { Game, Picks, is_bite }
 import ./play { Play }
 import ./route { Goal, Route, can_finish_with_everyday_words, find_route, is_given_up, reaches }
+import ./words { is_coarse }
 
 pub type Advice =
   // The first bite of a route that finishes the meal.
@@ -97,6 +98,11 @@ pub fn is_gold_out_of_reach(play: Play) -> Bool {
 
 // A hint gives one more letter of a word than the player has right already.
 pub fn letters_to_reveal(play: Play, picks: [Int]) -> Int {
+  require not picks.is_empty()
+
+  // It never stops short at a coarse word. That no whole word is coarse is tested.
+  claim result == picks.size or not is_coarse(play.game.spelling(picks)[..result])
+
   word = play.game.spelling(picks)
   spelled = play.game.spelling(play.picks)
   if word.starts_with(spelled) { min(spelled.size + 1, word.size) } else { 1 }

@@ -33,7 +33,9 @@ pub fn Game.front(self, column: Int) -> Tooth {
   @columns[column][0]
 }
 
-pub fn Game.front_row(self) -> List<Letter> { @columns.filter_map(column => column.first()?.letter) }
+pub fn Game.front_row(self) -> List<Letter> {
+  @columns.filter_map(column => column.first()?.letter)
+}
 
 pub fn Game.spelling(self, picks: [Int]) -> List<u8> {
   require picks.all(column => @has_tooth(column))

@@ -17,6 +17,7 @@ pub const coarse_words: List<Text> = read_words(coarse_file)
 
 const everyday_set: Set<Text> = Set.of(everyday_words)
 const all_words: Set<Text> = Set.of(everyday_words + other_words)
+const coarse_forms: Set<Text> = Set.of(coarse_words + coarse_words.map(word => plural_of(word)))
 
 fn read_words(file: [u8]) -> List<Text> {
   file.words().list().map(word => word.upper_ascii().utf8_lossy())
@@ -25,6 +26,14 @@ fn read_words(file: [u8]) -> List<Text> {
 pub fn is_word(letters: [u8]) -> Bool { all_words.has(letters.utf8_lossy()) }
 
 pub fn is_everyday(letters: [u8]) -> Bool { everyday_set.has(letters.utf8_lossy()) }
+
+// Whether these letters are a coarse word or its plural.
+pub fn is_coarse(letters: [u8]) -> Bool { coarse_forms.has(letters.utf8_lossy()) }
+
+// No plural in -IES is short enough to spell.
+fn plural_of(word: Str) -> Text {
+  if ["S", "Z", "CH"].any(ending => word.ends_with(ending)) { "{word}ES" } else { "{word}S" }
+}
 
 // The coarse words that neighboring letters spell, from left to right.
 pub fn coarse_words_in(letters: [Letter]) -> List<Text> {
