@@ -34,6 +34,7 @@ The proofs cover the answers that the rules give, and don't show that an answer 
 
 **Hints, going back and the trail**
 - A hint gives up on the gold or on the meal only if the search finds no way with any built-in words. The same goes for the gold that's "out of reach" after "Go back".
+- A hint never stops short at a coarse word or its plural. That the whole word isn't one is only tested.
 - "Go back" passes over a jaw only if the search finds no way to finish from it with everyday words. That it marks the jaws that it leaves and passes over is only tested.
 - Whatever was saved, a mark says "dead end" only if the search finds no way to finish, and "needs a rarer word" only if it finds one, but none with everyday words.
 - A bite marks the jaw that it leads to if that's stuck, and otherwise marks nothing.
@@ -73,7 +74,7 @@ For each of these, the game replays a list of bites by the real rules, and stops
 - A name always deals the same meal. The first 100 meals of each of the four waters, every daily catch of 2027 and the lists of everyday and coarse words are pinned. Just eleven of those meals differ from the first version's, because they were coarse. Six meals, at least one of each kind, are also checked in the browser, along with a game that was saved by the first version.
 - The preview's sentence says what the bite then does, in 400 games.
 - Every everyday word has its plural, unless a test lists it as having none, and about 250 irregular forms are known. The other words' forms were only looked through.
-- None of about 100 slurs and obscenities is a word, and nor are their plurals.
+- None of about 100 coarse words is built in, and nor are their plurals. The hints for every built-in word show each of its other starts in turn.
 - Each deeper water is harder for a careless player.
 - The canvas shows the rows as they are. Through a whole Abyss meal, tests read from its pixels the letter, dots and gold of every tooth in all five rows, the number on every snack in the line, and which spares are lit. The snacks' pictures are only spot-checked, and the frames in the middle of an animation aren't read.
 - The necklace, on the shark and on the card, shows every fallen tooth, with its letter and its gold, in the order that they fell. Tests read the cord's pixels after each bite of an Abyss meal, and cards of 1 to 35 teeth. The card's pearls are spot-checked. Its title and words, and the small cards in Necklaces, aren't read.
@@ -95,7 +96,8 @@ Nothing tests how the sounds sound.
 - There are about 15,000 words of three to six letters. The game keeps its own list, so it will lack some real ones.
 - A word that could be taken for a slur or an obscenity is left off the list, even if it has a harmless meaning too. It's unknown like any other, and a saved meal that used one opens just before that bite. A necklace that was earned with one stays as it is, with the word on its card. Mild words, such as IDIOT and BUM, are accepted.
 
-## Coarse words in the teeth
+## Coarse words in hints and teeth
+- A hint gives one letter at a time, but never stops at a coarse word or its plural. It gives the next letter in the same press, as often as it takes.
 - Reading neighboring letters from left to right, a meal's front row, as dealt, has no coarse word in it. The necklace that comes of following the hints from the start has none of four letters or more.
 - **Later rows, and necklaces that are made in other ways, may still spell anything.**
 - A meal that would break this rule gets the dealer's next best jaw, the same for everyone. That's the one exception to a name always dealing the same meal. A necklace from the old deal stays in the collection, its saved bites stand as far as the rules accept them, and a hint still counts.

@@ -96,14 +96,24 @@ pub fn is_gold_out_of_reach(play: Play) -> Bool {
   rest_of_dealt_route(play) is none and plainest_route(play.game, :finish_with_all_gold) is none
 }
 
-// A hint gives one more letter of a word than the player has right already.
+// A hint goes on from the letters of its word that the player has right already.
 pub fn letters_to_reveal(play: Play, picks: [Int]) -> Int {
-  require not picks.is_empty()
-
   // It never stops short at a coarse word. That no whole word is coarse is tested.
   claim result == picks.size or not is_coarse(play.game.spelling(picks)[..result])
 
   word = play.game.spelling(picks)
   spelled = play.game.spelling(play.picks)
-  if word.starts_with(spelled) { min(spelled.size + 1, word.size) } else { 1 }
+  next_stop(word, if word.starts_with(spelled) { spelled.size } else { 0 })
+}
+
+fn next_stop(word: [u8], known: Size) -> Int {
+  // It gives one more letter, and goes past that only to get beyond a coarse word.
+  claim min(known + 1, word.size) <= result <= word.size
+  claim every passed in known + 1..result { is_coarse(word[..passed]) }
+
+  for shown in known + 1..word.size {
+    if not is_coarse(word[..shown]) { return shown }
+  }
+
+  word.size
 }

@@ -4,7 +4,7 @@ import ./meal { Meal }
 import ./model { Outlook, Solver, after_bite }
 import ./standing { all_bites, is_tight, standing_of }
 import ./waters { MealName, Waters }
-import ./words { everyday_words }
+import ./words { coarse_words, everyday_words, other_words }
 
 fn bite_with(edit play: Play, picks: [Int]) {
   play.spell(picks)
@@ -120,4 +120,25 @@ test "a hint goes on from a right start, and replaces a wrong one" {
   expect letters_to_reveal(play, wed) == 2
   play.type_letter('A')
   expect letters_to_reveal(play, wed) == 1
+}
+
+fn stops(word: Str) -> List<Text> {
+  var shown = List<Text>(), known = 0
+  while known < word.size {
+    known = next_stop(word, known)
+    shown.push(word[..known])
+  }
+
+  shown
+}
+
+expect stops("ASSESS") == ["A", "AS", "ASSE", "ASSESS"]
+expect stops("GRAPE") == ["G", "GR", "GRA", "GRAP", "GRAPE"]
+
+test "the hints for any word show each of its starts, but for coarse words and their plurals" {
+  coarse = Set.of(coarse_words.flat_map(word => [word, "{word}S", "{word}ES"]))
+  for word in everyday_words + other_words {
+    starts: List<Text> = List.filled_by(word.size - 1, at => Text(word[..at + 1]))
+    expect stops(word) == starts.filter(start => not coarse.has(start)) + [word]
+  }
 }

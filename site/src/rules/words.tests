@@ -41,4 +41,5 @@ test "no slur or obscenity is a word, and nor is its plural" {
   forms =
     coarse_words.flat_map(word => [word, if word.ends_with("S") { "{word}ES" } else { "{word}S" }])
   expect forms.filter(form => is_word(form)) == []
+  expect not all_words.any(word => is_coarse(word))
 }
