@@ -1,6 +1,8 @@
 // What a player sees of the word list, in real meals.
 import test_tabs { BrowserTab, css, open_blank_tab }
-import ./browsing { columns, eat, labeled_jaw, open_game, status, type_keys, unfinished }
+import ./browsing {
+  columns, eat, labeled_jaw, open_game, status, type_keys, unfinished, words_so_far,
+}
 
 with test_tabs
 
@@ -12,6 +14,33 @@ test "a jaw that can spell SAFES isn't stuck" {
   eat(tab, "safes")
   tab.click("See your necklace")
   expect tab.name_of(css("#keepsake")).starts_with("Reef 54, 3 pearls:")
+}
+
+test "a jaw that spells only a misspelling or a slur is stuck" {
+  set_time_limit(120s)
+  (slug, words) = each(
+    ("abyss-34", "fast feast new sweat newt alert talk rim realm"),
+    ("abyss-10", "form grade fat wafer stew grown snow sin minor"),
+    ("abyss-129", "risk risky air naive bike alike bean axe tease"),
+  )
+
+  tab = open_game("/?meal={slug}")
+  eat(tab, words)
+  expect words_so_far(tab) == words.upper_ascii() and status(tab)[0] == "Stuck jaw!"
+}
+
+test "a jaw that can spell SLAYS or HANGED is tight, and that word finishes the meal" {
+  set_time_limit(120s)
+  (slug, words, last) = each(
+    ("reef-44", "now warn work car sick", "slays"),
+    ("abyss-98", "fell legal peg wheat walk wheat take jar enter", "hanged"),
+  )
+
+  tab = open_game("/?meal={slug}")
+  eat(tab, words)
+  expect status(tab)[1].starts_with("No everyday word fits")
+  eat(tab, last)
+  expect status(tab)[0] == "Not a crumb left!"
 }
 
 test "DUG is accepted, and drops U and G" {
