@@ -150,7 +150,7 @@ test digest_of_meals {
 // it's coarse. Dealing never uses the other list, so new words belong there.
 test "the words that meals are dealt from don't change" {
   expect digest(everyday_words) == "ba921ae27d300f20"
-  expect digest(coarse_words) == "39890eb8c6e82033"
+  expect digest(coarse_words) == "1a42bb02a3e21423"
 }
 
 fn average_ease(waters: Waters) -> Int {

@@ -14,8 +14,9 @@ fn unknown(words: Str) -> List<Text> { read_words(words).filter(word => not is_w
 expect unknown("anon aqua asides dues dug fro orc rapids safes sores tights") == []
 expect unknown("slays hanged daunts droves ravel rosin urine pygmy snatch booby") == []
 
-expect read_words("finded omited abeted abuted avered emited baches heros incase selfs slitty lascar")
-  .filter(word => is_word(word)) == []
+expect read_words(
+  "finded omited abeted abuted avered emited baches heros incase selfs slitty lascar"
+).filter(word => is_word(word)) == []
 
 test "every word is listed once, and is three to six capital letters" {
   expect all_words.size == everyday_words.size + other_words.size
