@@ -73,7 +73,7 @@ For each of these, the game replays a list of bites by the real rules, and stops
 - Meals shows the unfinished meals, and follows another tab's bites. Clearing changes no stored necklace, leaves Meals open, and reaches a second tab. At 360 by 640, all ten rows and their Clear buttons can be reached.
 - A name always deals the same meal. The first 100 meals of each of the four waters, every daily catch of 2027 and the lists of everyday and coarse words are pinned. Just eleven of those meals differ from the first version's, because they were coarse. Six meals, at least one of each kind, are also checked in the browser, along with a game that was saved by the first version.
 - The preview's sentence says what the bite then does, in 400 games.
-- Every everyday word has its plural, unless a test lists it as having none, and about 250 irregular forms are known. The other words' forms were only looked through.
+- A word has its plural, unless a test lists it as having none, or it's a rarer word that ends in -S, -ED or -LY. About 250 irregular forms are known. Last consonants are doubled where they should be, and about 55 irregular verbs and nouns lack the regular ending. Other forms were only looked through.
 - None of about 100 coarse words is built in, and nor are their plurals. The hints for every built-in word show each of its other starts in turn.
 - Each deeper water is harder for a careless player.
 - The canvas shows the rows as they are. Through a whole Abyss meal, tests read from its pixels the letter, dots and gold of every tooth in all five rows, the number on every snack in the line, and which spares are lit. The snacks' pictures are only spot-checked, and the frames in the middle of an animation aren't read.

@@ -33,21 +33,21 @@ test "the irregular forms of everyday verbs are known, and so are irregular plur
 // Each of these was looked at, and has no regular plural that's in common use.
 const without_plural = """
   able about above acute after again agile ago ahead alike alive all alone along aloud also among
-  ample any apart are ate aware away awful bad been began below big bleak blew bold born
-  both brisk broad broke built calf came cheap child chose could cruel cute deaf deer dense
-  did does done drank drew each eager easy eaten eerie elf else ever false far fatal
-  feet few fled flew fond for from froze full fun gave geese given glad gone got greed grew
-  grim grown had half hard has have hazy heard held here hid him his holy hot huge hung icy inner
-  into its just kept knew large late later lazy least led legal lent less life lit lone lost
-  loud loyal mad made many meant men met mice mild moist moose most much naive neat never news
-  next nice none nor not noted now often once only onto ought outer paid peace poor pork proud
-  pure quick quite quiz ran rang rare raw regal rigid ripe rode rosy rude rural sad said same sang
-  sank sat seen sent shall she sheep shelf shone shook sick since sleek slept sly smug snug soft
-  solar sold some soon spent stood stuck such sung sunk sure swam swept taken tall teeth than that
-  the them then there they thick thief this those threw tidal timid tiny tired today told too took
-  tooth tore torn twice ugly under until upon urban usual vague vain valid vast very vivid wary
-  was wavy weak weird went were what when where who whose why wife with woke woken woman women won
-  wore worn worse worth would woven wrote yet you young zeal
+  ample any apart are ate aware away awful bad been began below big bleak blew bold born both
+  brisk broad broke built calf came cheap child chose could cruel cute deaf deer dense did does
+  done drank drew each eager easy eaten echo eerie elf else ever false far fatal feet few fled
+  flew fond for from froze full fun gave geese given glad gone got greed grew grim grown had half
+  hard has have hazy heard held here hero hid him his holy hot huge hung icy inner into its just
+  kept knew large late later lazy least led legal lent less life lit lone lost loud loyal mad made
+  many meant men met mice mild moist moose most much naive neat never news next nice none nor not
+  noted now often once only onto ought outer paid peace poor pork proud pure quick quite quiz ran
+  rang rare raw regal rigid ripe rode rosy rude rural sad said same sang sank sat seen self sent
+  shall she sheep shelf shone shook sick since sleek slept sly smug snug soft solar sold some soon
+  spent stood stuck such sung sunk sure swam swept taken tall teeth than that the them then there
+  they thick thief this those threw tidal timid tiny tired today told too took tooth tore torn
+  twice ugly under until upon urban usual vague vain valid vast very vivid wary was wavy weak
+  weird went were what when where who whose why wife with woke woken woman women won wore worn
+  worse worth would woven wrote yet you young zeal
   """
 
 fn regular_plural(word: Str) -> Text {
