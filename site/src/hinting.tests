@@ -1,0 +1,47 @@
+// Which of two like teeth a letter takes, with a hint and without.
+import test_tabs { BrowserTab }
+import ./browsing { eat, open_game, status, type_keys }
+
+with test_tabs
+
+const hinted_bite = "CAMP drops P, bringing up L."
+const leftmost_bite = "CAMP drops A, and leaves 1 gap."
+
+// The front row has two As and two Ps, and CAMP only leads on with the hint's.
+fn open_before_camp() -> BrowserTab {
+  tab = open_game("/?meal=reef-62")
+  eat(tab, "tax tape tame fed")
+  tab
+}
+
+fn take_hint(tab: BrowserTab) {
+  tab.click("Hint")
+  tab.press("escape")
+}
+
+fn preview_of(tab: BrowserTab, keys: Str) -> Text {
+  type_keys(tab, keys)
+  status(tab)[1]
+}
+
+test "typing the hinted word, or the rest of it, makes the hint's own bite" {
+  set_time_limit(120s)
+  tab = open_before_camp()
+  tab.click("Hint")
+  expect preview_of(tab, "amp") == hinted_bite
+  tab.press("escape")
+  expect preview_of(tab, "camp") == hinted_bite
+  tab.press("enter")
+  eat(tab, "camel")
+  expect status(tab) == ["Not a crumb left!", "11 teeth for your necklace."]
+}
+
+test "without a hint a letter takes the left tooth, and a digit always takes its own" {
+  set_time_limit(120s)
+  tab = open_before_camp()
+  expect preview_of(tab, "camp") == leftmost_bite
+  take_hint(tab)
+  expect preview_of(tab, "7361") == leftmost_bite
+  tab.press("enter")
+  expect status(tab)[0] == "Stuck jaw!"
+}
