@@ -1,7 +1,7 @@
 // The meal that's being played, and all that a player can do to it.
 import router
 import ./effects
-import ./rules/advice { advise, is_gold_out_of_reach, last_hope, letters_to_reveal }
+import ./rules/advice { advise, is_gold_out_of_reach, last_hope, show_hint }
 import ./rules/attempts { attempt_of }
 import ./rules/play { Play }
 import ./rules/standing { is_tight, standing_of }
@@ -172,12 +172,11 @@ pub fn hint() {
       @remark = wording.dead_end
     }
     :bite(picks, sheds_all_gold) => {
-      shown = letters_to_reveal(@play, picks)
-      @play.spell(picks[..shown]) catch _ { panic("advice is always a bite") }
+      show_hint(edit @play, picks)
       @remark = wording.hint(@play, sheds_all_gold)
 
       // Enter should now bite, and not ask for another hint.
-      if shown == picks.size { Window.focus("stage") }
+      if @play.picks == picks { Window.focus("stage") }
     }
   }
 }

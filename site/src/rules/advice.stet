@@ -96,8 +96,14 @@ pub fn is_gold_out_of_reach(play: Play) -> Bool {
   rest_of_dealt_route(play) is none and plainest_route(play.game, :finish_with_all_gold) is none
 }
 
+// Spells as much of an advised bite as this press of Hint gives away.
+pub fn show_hint(edit play: Play, picks: Picks) {
+  shown = letters_to_reveal(play, picks)
+  play.spell(picks[..shown]) catch _ { panic("advice is always a bite") }
+}
+
 // A hint goes on from the letters of its word that the player has right already.
-pub fn letters_to_reveal(play: Play, picks: [Int]) -> Int {
+fn letters_to_reveal(play: Play, picks: [Int]) -> Int {
   // It never stops short at a coarse word. That no whole word is coarse is tested.
   claim result == picks.size or not is_coarse(play.game.spelling(picks)[..result])
 

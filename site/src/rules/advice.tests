@@ -142,3 +142,22 @@ test "the hints for any word show each of its starts, but for coarse words and t
     expect stops(word) == starts.filter(start => not coarse.has(start)) + [word]
   }
 }
+
+test "however much of a hinted word is typed, it makes the hint's own bite" {
+  waters = each(Waters.all)
+  for number in 1..=20 {
+    var play = Play(Meal(MealName { waters, number })), rng = random.new(number)
+    while not play.game.is_finished() {
+      :bite(picks, _) = advise(play) else break
+      word = play.game.spelling(picks)
+      for _ in 0..=rng.below(word.size) { show_hint(edit play, picks) }
+      for _ in 0..rng.below(word.size) { play.erase_letter() }
+      for letter in word[copy play.picks.size..] { play.type_letter(letter) }
+      expect play.picks == picks
+
+      // Now and then the player strays, so that some hints come from the search.
+      if rng.chance(0.2) { play.spell(rng.choice(all_bites(play.game)) else picks) }
+      play.bite()
+    }
+  }
+}
