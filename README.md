@@ -35,6 +35,7 @@ The proofs cover the answers that the rules give, and don't show that an answer 
 **Hints, going back and the trail**
 - A hint gives up on the gold or on the meal only if the search finds no way with any built-in words. The same goes for the gold that's "out of reach" after "Go back".
 - A hint never stops short at a coarse word or its plural. That the whole word isn't one is only tested.
+- Typing the hinted word, or the rest of it, picks the hint's own teeth. A bite or a step back forgets them. Which tooth other typing takes is only tested.
 - "Go back" passes over a jaw only if the search finds no way to finish from it with everyday words. That it marks the jaws that it leaves and passes over is only tested.
 - Whatever was saved, a mark says "dead end" only if the search finds no way to finish, and "needs a rarer word" only if it finds one, but none with everyday words.
 - A bite marks the jaw that it leads to if that's stuck, and otherwise marks nothing.
@@ -88,6 +89,7 @@ Nothing tests how the sounds sound.
 ## What the brief left open
 - **Stuck** means that no word fits the next snack. A jaw is **tight** if words fit, but no everyday word does. Both are announced at once, and play goes on from a tight one. Any other jaw that can't finish isn't announced.
 - A snack takes an exact length, a tooth gives one letter to a word, and a word may be used again. An empty column stays a gap.
+- Of two like teeth, typing takes the left one that's free. But after a hint, and until the jaw changes or the page is reloaded, a letter that goes on spelling the hint's word from its start takes the hint's tooth, if that's free. Taps and digits always pick the tooth that they name.
 - Undo, "Go back" and the trail are free, but they don't take back a hint. Playing a finished meal again starts clean, with no trail and no marks.
 - Necklaces offers "Go on with this meal" if its unfinished attempt has a trail, even when no bite stands.
 - A meal keeps one necklace. When the ending shows one that differs from it, in its teeth, pearls or words, it says that the earlier one stays.

@@ -39,8 +39,10 @@ pub view Help() {
     </ol>
     <p>
       "You can type, too. " <kbd>"Enter"</kbd> " bites, " <kbd>"Backspace"</kbd> " erases and "
-      <kbd>"Esc"</kbd> " clears. If two teeth have the same letter, typing takes the left one, and "
-      <kbd>"1"</kbd> " to " <kbd>"7"</kbd> " pick a tooth by its place."
+      <kbd>"Esc"</kbd>
+      " clears. If two teeth have the same letter, typing takes the left one, or the"
+      " hint's while you spell a hinted word. " <kbd>"1"</kbd> " to " <kbd>"7"</kbd>
+      " pick a tooth by its place."
     </p>
     <p>
       "Meals lists the last ten that you left half eaten, under Unfinished. Press one to go on with"

@@ -1,5 +1,5 @@
 // Which of two like teeth a letter takes, with a hint and without.
-import test_tabs { BrowserTab }
+import test_tabs { BrowserTab, css }
 import ./browsing { eat, open_game, status, type_keys }
 
 with test_tabs
@@ -44,4 +44,28 @@ test "without a hint a letter takes the left tooth, and a digit always takes its
   expect preview_of(tab, "7361") == leftmost_bite
   tab.press("enter")
   expect status(tab)[0] == "Stuck jaw!"
+}
+
+test "the hint's teeth are forgotten once the jaw changes, or the page is reloaded" {
+  set_time_limit(120s)
+  tab = open_before_camp()
+  take_hint(tab)
+  if each(true, false) {
+    for button in ["Undo", "Redo"] { tab.click(button) }
+  } else {
+    tab.reload()
+  }
+
+  expect preview_of(tab, "camp") == leftmost_bite
+}
+
+test "they outlast a refused bite, and choosing the same meal again" {
+  set_time_limit(120s)
+  tab = open_before_camp()
+  take_hint(tab)
+  eat(tab, "cpaa")
+  tab.click("Meals")
+  tab.click(css(".unfinished .go-on"))
+  tab.focus(css("#stage"))
+  expect preview_of(tab, "camp") == hinted_bite
 }

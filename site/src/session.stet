@@ -121,7 +121,7 @@ pub fn replay(name: MealName) { serve(saved.attempts.play_again(name)) }
 
 fn serve(take play: Play) {
   router.replace("?meal={play.meal.name.slug()}")
-  @play = play
+  @play.give_way_to(play)
   start_afresh()
   saved.keep_progress(@play)
 }
@@ -129,7 +129,7 @@ fn serve(take play: Play) {
 pub fn clear_meal(name: MealName) {
   saved.clear_meal(name)
   if name == @play.meal.name {
-    @play = saved.attempts.resume(name)
+    @play.give_way_to(saved.attempts.resume(name))
     forget_last_jaw()
   }
 }
@@ -143,7 +143,7 @@ task follow_other_tabs {
     // They may differ only by bites that the rules refuse.
     resumed = saved.attempts.resume(name)
     if attempt_of(resumed) != attempt_of(@play) {
-      @play = resumed
+      @play.give_way_to(resumed)
       start_afresh()
     }
   }

@@ -10,6 +10,8 @@ pub type Play {
   pub readonly bites: Route,
   pub readonly game: Game,
   pub readonly picks: Picks,
+  // The bite that a hint gave for this jaw, or else it's empty. It's never saved.
+  pub readonly hint: Picks = [],
   // Taking bites back doesn't clear these.
   pub readonly trail: Trail,
   pub readonly is_hinted: Bool = false,
@@ -17,10 +19,12 @@ pub type Play {
   // However bites are made and taken back, the jaw is what the rules make of those that stand.
   claim if follow(@meal.start, @bites) returns replayed { replayed == some(@game) }
   claim @picks.all(column => @game.has_tooth(column))
+  claim @hint.is_empty() or is_bite(@game, @hint)
 
 pub fn Play.new(take meal: Meal, take trail: Trail = Trail()) -> Play {
   claim result.meal == meal and result.game == meal.start and result.trail == trail
   claim result.bites.is_empty() and result.picks.is_empty() and not result.is_hinted
+  claim result.hint.is_empty()
 
   Play { game: meal.start, meal, bites: [], picks: [], trail }
 }
@@ -31,6 +35,7 @@ pub spec fn differs_only_in_word(before: Play, after: Play) -> Bool {
     and after.bites == before.bites
     and after.game == before.game
     and after.trail == before.trail
+    and after.hint == before.hint
     and after.is_hinted == before.is_hinted
 }
 
@@ -63,7 +68,7 @@ pub fn Play.toggle(edit self, column: Int) {
   @picks[twin] = column
 }
 
-// Adds the leftmost free tooth that has this letter. Fails with a Slip.
+// Adds the hint's tooth for this letter, or else the leftmost free one. Fails with a Slip.
 pub fn Play.type_letter(edit self, letter: u8) {
   claim differs_only_in_word(old self, self)
   claim if fails { @picks == old @picks }
@@ -73,8 +78,18 @@ pub fn Play.type_letter(edit self, letter: u8) {
       and @game.columns[column][0].letter == letter
   }
 
+  // So typing the hint's word, or the rest of it, makes the hint's own bite.
+  spec typed = old @picks.size
+  claim if typed < @hint.size
+      and old @picks == @hint[..typed]
+      and @game.spelling(@hint)[typed] == letter {
+    succeeds and @picks == @hint[..typed + 1]
+  }
+
   if @game.is_finished() { fail Slip.meal_is_over }
   if @picks.size >= @letters_needed() { fail Slip.word_is_full }
+  if @hinted_tooth(letter) is some(column) and not @picks.has(column) { return @toggle(column) }
+
   var is_in_front = false
   for column in 0..@game.columns.size {
     if not @game.has_tooth(column) or @game.front(column).letter != letter { continue }
@@ -83,6 +98,12 @@ pub fn Play.type_letter(edit self, letter: u8) {
   }
 
   fail if is_in_front { Slip.already_used(letter) } else { Slip.not_in_front(letter) }
+}
+
+// The hint's next tooth, if this letter goes on spelling the hint's word from its start.
+fn Play.hinted_tooth(self, letter: u8) -> Int? {
+  if not @game.spelling(@hint).starts_with(@game.spelling(@picks) + [letter]) { return none }
+  @hint[@picks.size]
 }
 
 pub fn Play.erase_letter(edit self) {
@@ -105,10 +126,26 @@ pub fn Play.note_hint(edit self) {
   @is_hinted = true
 }
 
+pub fn Play.remember_hint(edit self, picks: Picks) {
+  proved require is_bite(@game, picks)
+  claim identical(self, Play { ..old self, hint: picks })
+
+  @hint = picks
+}
+
+// Gives way to another play, which takes over the hint if it has the same jaw.
+pub fn Play.give_way_to(edit self, take next: Play) {
+  claim identical(self, Play { ..old next, hint: @hint })
+  claim @hint == if old @game == old next.game { old @hint } else { old next.hint }
+
+  if next.game == @game { next.hint = @hint }
+  self = next
+}
+
 // Replaces the word with these teeth. Fails with a Slip.
 pub fn Play.spell(edit self, picks: [Int]) {
   claim differs_only_in_word(old self, self)
-  claim if is_bite(@game, picks) { succeeds and @picks == picks }
+  claim if is_bite(@game, picks) or @hint.starts_with(picks) { succeeds and @picks == picks }
 
   @clear_word()
   for column in picks { @toggle(column) }
@@ -119,6 +156,7 @@ pub fn Play.bite(edit self) {
   claim succeeds == is_bite(old @game, old @picks)
   claim if succeeds { @bites == old @bites + [old @picks] } else { identical(self, old self) }
   claim @meal == old @meal and @is_hinted == old @is_hinted
+  claim if succeeds { @hint.is_empty() }
 
   // Redo would make this bite again from the jaw that it was made from.
   claim if succeeds { @trail.tried_at(old @game).first() == old @picks }
@@ -138,6 +176,7 @@ pub fn Play.bite(edit self) {
   @game.bite(@picks)
   @trail.note_bite(before, @picks)
   @bites.push(replace(edit @picks, []))
+  @hint.clear()
   if standing_of(@game) == :stuck { @mark_jaw() }
 }
 
@@ -153,10 +192,12 @@ pub fn Play.rewind_to(edit self, kept: Int) {
   require 0 <= kept <= @bites.size
   claim @bites == old @bites[..kept] and @trail == old @trail
   claim @meal == old @meal and @is_hinted == old @is_hinted
+  claim @hint.is_empty()
 
   @game = @game_after(kept)
   @bites.truncate(kept)
   @picks.clear()
+  @hint.clear()
 }
 
 // Does the same, and marks the jaw that it leaves and each one that it passes over.

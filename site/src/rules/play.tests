@@ -29,6 +29,32 @@ test "typing takes each tooth of a letter in turn, and never a spare" {
   expect play.type_letter('E') fails Slip.already_used('E')
 }
 
+test "only a letter that goes on spelling the hint's word takes the hint's tooth" {
+  (taps, typed, picks): (List<Int>, Text, List<Int>) = each(
+    ([], "RED", [4, 5, 0]),
+    ([4], "E", [4, 5]),
+    ([], "E", [3]),
+    ([], "LE", [2, 3]),
+    ([4, 3], "D", [4, 3, 0]),
+  )
+
+  var play = first_lagoon()
+  say(edit play, "WAD")
+  play.remember_hint([4, 5, 0])
+  for column in taps { play.toggle(column) }
+  for letter in typed.bytes { play.type_letter(letter) }
+  expect play.picks == picks
+}
+
+test "a letter takes the other tooth if the hint's was tapped for an earlier letter" {
+  var play = first_lagoon()
+  for word in ["WAD", "LAD"] { say(edit play, word) }
+  play.remember_hint([4, 5, 3, 0])
+  for column in [4, 3] { play.toggle(column) }
+  play.type_letter('E')
+  expect play.picks == [4, 3, 5]
+}
+
 test "in a full word, picking a tooth's twin uses that one in its place" {
   var play = first_lagoon()
   say(edit play, "WAD")
