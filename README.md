@@ -15,7 +15,7 @@ It's written in Stet, whose pages are experimental. It has only been tried in Ch
 
 ### Proved
 The proofs cover the answers that the rules give, and don't show that an answer always comes. Four things behind them are only tested:
-- which words are built in, which of those are *everyday* words, the common ones that meals are planned with, and which words are *coarse*;
+- which words are built in, which of those are *everyday* words, the common ones that meals are planned with, and which are *coarse* words or their plurals;
 - what the page does with an answer, and how it words it;
 - saving in the browser, and reading it back;
 - that the *search*, which looks for a way to finish a meal, never misses one.
@@ -74,8 +74,8 @@ For each of these, the game replays a list of bites by the real rules, and stops
 - Meals shows the unfinished meals, and follows another tab's bites. Clearing changes no stored necklace, leaves Meals open, and reaches a second tab. At 360 by 640, all ten rows and their Clear buttons can be reached.
 - A name always deals the same meal. The first 100 meals of each of the four waters, every daily catch of 2027 and the lists of everyday and coarse words are pinned. Just eleven of those meals differ from the first version's, because they were coarse. Six meals, at least one of each kind, are also checked in the browser, along with a game that was saved by the first version.
 - The preview's sentence says what the bite then does, in 400 games.
-- A word has its plural, unless a test lists it as having none, or it's a rarer word that ends in -S, -ED or -LY. About 250 irregular forms are known. Last consonants are doubled where they should be, and about 55 irregular verbs and nouns lack the regular ending. Other forms were only looked through.
-- None of about 100 coarse words is built in, and nor are their plurals. The hints for every built-in word show each of its other starts in turn.
+- A word has its plural, unless a test lists it as having none, or it's a rarer word that ends in -S, -ED or -LY. About 250 irregular forms are known. A last consonant is doubled before -ED and -ING where it should be, and about 55 irregular verbs and nouns lack the regular ending. Other forms were only looked through.
+- None of about 100 coarse words is built in, and nor are their plurals. For every built-in word, the hints give one letter at a time, except to pass over one of those.
 - Each deeper water is harder for a careless player.
 - The canvas shows the rows as they are. Through a whole Abyss meal, tests read from its pixels the letter, dots and gold of every tooth in all five rows, the number on every snack in the line, and which spares are lit. The snacks' pictures are only spot-checked, and the frames in the middle of an animation aren't read.
 - The necklace, on the shark and on the card, shows every fallen tooth, with its letter and its gold, in the order that they fell. Tests read the cord's pixels after each bite of an Abyss meal, and cards of 1 to 35 teeth. The card's pearls are spot-checked. Its title and words, and the small cards in Necklaces, aren't read.

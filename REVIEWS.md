@@ -1,5 +1,7 @@
 # Reviews
 
+Bugs 1 to 4 below have been fixed, and bug 5 is open. README.md says what holds today.
+
 ## 2027-01-09, of a850da4
 
 Three bugs: one loses saved work, and two are in the word list. I found none in the rules of wear, the stuck jaw, the trail, the Unfinished list or clearing. Everything below was seen in the built page, in Chromium. Words are typed, and each case starts with nothing saved.
