@@ -9,8 +9,6 @@ Tap the teeth or type, and press Bite or Enter. The dots on a tooth are the bite
     stet prove
     stet release        # writes the site to site/dist
 
-It's written in Stet, whose pages are experimental. It has only been tried in Chromium.
-
 ## The rules that it keeps
 
 ### Proved
@@ -79,7 +77,7 @@ For each of these, the game replays a list of bites by the real rules, and stops
 - Each deeper water is harder for a careless player.
 - The canvas shows the rows as they are. Through a whole Abyss meal, tests read from its pixels the letter, dots and gold of every tooth in all five rows, the number on every snack in the line, and which spares are lit. The snacks' pictures are only spot-checked, and the frames in the middle of an animation aren't read.
 - The necklace, on the shark and on the card, shows every fallen tooth, with its letter and its gold, in the order that they fell. Tests read the cord's pixels after each bite of an Abyss meal, and cards of 1 to 35 teeth. The card's pearls are spot-checked. Its title and words, and the small cards in Necklaces, aren't read.
-- Two tabs on one meal show the same bites and the same no-hints pearl, whichever takes each step, and they agree on the trail and its marks. If they save within a few milliseconds of each other, one save can be lost, and a browser that's killed can lose its last minute.
+- Two tabs on one meal show the same bites and the same no-hints pearl, whichever takes each step, and they agree on the trail and its marks.
 - Once there's room, a tab's next save stores all that the browser refused, and keeps what other tabs saved meanwhile. Three tabs are compared with a plain model through two games in which the storage fills and empties. A necklace that's missing comes back when its finished meal is opened.
 - A tooth is at least 32 pixels wide in 55 windows, from 320 by 280 up. A window that's too short scrolls. At 360 by 640, 19 tried bites and ten words so far are one tap away, and the teeth don't move.
 - The controls, messages, counts, links and saving.
@@ -125,6 +123,15 @@ Nothing tests how the sounds sound.
 - The page says so, and play goes on. The tab keeps its bites, hints, Clears and necklaces, and tries them all again with each save, even that of the sound button. They're lost if it's closed or reloaded first.
 - Meanwhile it follows other tabs, except in a meal where it has a bite, a step back or a Clear to save.
 - If two tabs played one meal, the later save's bites, trail and marks stand, and a hint that either took counts. A tab that only chose the meal, or took a hint, leaves the other's bites alone.
+
+## Known limits
+- It's written in Stet, whose pages are experimental, and it has only been tried in Chromium.
+- If two tabs save within a few milliseconds of each other, one save can be lost. A browser that's killed can lose its last minute.
+- A graphics reset leaves an open card blank until it's opened again.
+- On a phone, the ending can open under a finger that's going for "See your necklace".
+- A damaged link or save gets no warning.
+- Necklaces takes about five seconds to open with 1,500 finished meals.
+- With forced colors, the goals lose their pearls.
 
 ## The code
 
