@@ -1,5 +1,5 @@
 import test_tabs { css }
-import ./browsing { columns, eat, open_game, status, tooth, type_keys }
+import ./browsing { columns, eat, open_game, status, tooth, type_keys, words_so_far }
 
 with test_tabs
 
@@ -132,7 +132,7 @@ test "the goals and the list of words follow the bites" {
   eat(tab, "lad war")
   expect tab.texts(css(".pearl"))
     == ["To do: Eat every snack 2/4", "Earned: Shed the gold 1/1", "To do: Take no hints"]
-  expect tab.texts(css(".eaten li")) == ["LAD", "WAR"]
+  expect words_so_far(tab) == "LAD WAR"
 }
 
 test "a whole word says what it would do to the jaw" {

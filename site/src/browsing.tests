@@ -1,10 +1,29 @@
 // Helpers for the page tests.
 import test_tabs { BrowserTab, css, open_blank_tab }
 
-// The first lagoon's jaw is D3R2 A3D3 L2E3 W1E1 R1Y1 E3D1, and its snacks take 3, 3, 4 and 4.
-pub fn open_game(address: Str = "/") -> BrowserTab {
+// Every frame has to be drawn while a test waits, so there are only a few of them.
+pub fn new_tab() -> BrowserTab {
   tab = open_blank_tab()
   tab.set_frame_rate(4)
+  tab
+}
+
+// The first lagoon's jaw is D3R2 A3D3 L2E3 W1E1 R1Y1 E3D1, and its snacks take 3, 3, 4 and 4.
+pub fn open_game(address: Str = "/") -> BrowserTab {
+  tab = new_tab()
+  tab.visit(address)
+  tab
+}
+
+// Opens the game with one attempt in storage, and perhaps one necklace. They're given as JSON, so
+// that a save in an old format stays as it was written.
+pub fn open_saved(attempt: Str, souvenir: Str? = none, address: Str = "/") -> BrowserTab {
+  tab = new_tab()
+  tab.store(:local, "attempts", `{"all":[` + attempt + "]}")
+  if souvenir is some(text) {
+    tab.store(:local, "necklaces", `{"souvenirs":[` + text + "]}")
+  }
+
   tab.visit(address)
   tab
 }
@@ -13,11 +32,22 @@ pub fn type_keys(tab: BrowserTab, keys: Str) {
   for key in keys.chars { tab.press("{key}") }
 }
 
+// Picks these columns' teeth by their digits.
+pub fn pick(tab: BrowserTab, picks: [Int]) {
+  for column in picks { tab.press("{column + 1}") }
+}
+
 pub fn eat(tab: BrowserTab, words: Str) {
   for word in words.words() {
     type_keys(tab, word)
     tab.press("enter")
   }
+}
+
+// Presses Hint, and erases the letters that it gave.
+pub fn take_hint(tab: BrowserTab) {
+  tab.click("Hint")
+  tab.press("escape")
 }
 
 pub fn tooth(column: Int) -> Text { css(".tooth:nth-child({column + 1})") }
@@ -35,6 +65,18 @@ pub fn labeled_jaw(tab: BrowserTab) -> Text {
 }
 
 pub fn status(tab: BrowserTab) -> List<Text> { tab.texts(css(".controls [role=status] > *")) }
+
+pub fn main_button(tab: BrowserTab) -> Text {
+  [label] = tab.texts(css(".moves .primary")) else panic("there isn't just one main button")
+  label
+}
+
+// What the header says of the no-hints pearl: "To do", "Earned" or "Missed".
+pub fn hint_pearl(tab: BrowserTab) -> Text {
+  pearls = tab.texts(css("header .pearl"))
+  states: List<Text> = pearls.filter_map(pearl => Text(try pearl.strip_suffix(": Take no hints")))
+  states.first() else panic("the header has no pearl for taking no hints")
+}
 
 pub fn words_so_far(tab: BrowserTab) -> Text { tab.texts(css(".eaten li")).join(" ") }
 

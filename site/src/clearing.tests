@@ -1,7 +1,8 @@
 // What clearing a meal forgets, and what it leaves alone.
 import test_tabs { BrowserTab, css, role }
 import ./browsing {
-  clear, eat, labeled_jaw, open_game, status, tried, type_keys, unfinished, words_so_far,
+  clear, eat, hint_pearl, labeled_jaw, open_game, status, tried, type_keys, unfinished,
+  words_so_far,
 }
 
 with test_tabs
@@ -106,7 +107,7 @@ test "clearing doesn't take back a hint, and says so first" {
   expect unfinished(tab) == []
   if each(true, false) { tab.click("Close") } else { tab.reload() }
   expect tab.is_disabled("Bite") and status(tab)[1].starts_with("Tap or type")
-  expect tab.texts(css(".pearl"))[2] == "Missed: Take no hints"
+  expect hint_pearl(tab) == "Missed"
 }
 
 test "a second tab follows a clearing, and doesn't bring the old trail back" {

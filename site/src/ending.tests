@@ -1,5 +1,5 @@
 import test_tabs { BrowserTab, TestColor, becomes_true, css, role, wait }
-import ./browsing { columns, eat, open_game, status }
+import ./browsing { columns, eat, open_game, status, take_hint }
 
 with test_tabs
 
@@ -63,8 +63,7 @@ fn card_color(tab: BrowserTab, x: F64, y: F64) -> TestColor {
 
 test "the card shows the pearls that were earned, and the gold tooth in its place" {
   tab = open_game()
-  tab.click("Hint")
-  tab.press("escape")
+  take_hint(tab)
   eat(tab, "lad lad draw reed")
   wait(3s)
   pearl = TestColor { r: 0xf4, g: 0xe9, b: 0xff, a: 255 }

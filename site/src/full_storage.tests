@@ -2,7 +2,7 @@
 import json
 import random
 import test_tabs { BrowserTab, css }
-import ./browsing { clear, eat, open_game, unfinished, words_so_far }
+import ./browsing { clear, eat, hint_pearl, open_game, take_hint, unfinished, words_so_far }
 import ./rules/attempts { Attempts }
 import ./rules/souvenir { Collection }
 import ./rules/waters { MealName }
@@ -42,7 +42,7 @@ fn expect_stored(tab: BrowserTab, stored: Ledger) {
 
 fn expect_shown(tab: BrowserTab, meal: Int, known: Ledger) {
   expect words_so_far(tab) == routes[meal][..known.eaten.get(meal) else 0].join(" ")
-  expect tab.texts(css(".pearl"))[2].starts_with("Missed") == known.hinted.has(meal)
+  expect (hint_pearl(tab) == "Missed") == known.hinted.has(meal)
 }
 
 // Opens Meals, and leaves it open only if this meal is listed there as unfinished.
@@ -87,8 +87,7 @@ test "a save that has room stores all that its tab has done, and keeps the rest"
         unsaved[at].eaten[meal] = eaten - 1
       }
       :hint if eaten < 4 => {
-        tab.click("Hint")
-        tab.press("escape")
+        take_hint(tab)
         unsaved[at].hinted.add(meal)
       }
       :choose if find_in_meals(tab, listed) => {

@@ -1,6 +1,6 @@
 // Which of two like teeth a letter takes, with a hint and without.
 import test_tabs { BrowserTab, css }
-import ./browsing { eat, open_game, status, type_keys }
+import ./browsing { eat, open_game, status, take_hint, type_keys }
 
 with test_tabs
 
@@ -12,11 +12,6 @@ fn open_before_camp() -> BrowserTab {
   tab = open_game("/?meal=reef-62")
   eat(tab, "tax tape tame fed")
   tab
-}
-
-fn take_hint(tab: BrowserTab) {
-  tab.click("Hint")
-  tab.press("escape")
 }
 
 fn preview_of(tab: BrowserTab, keys: Str) -> Text {

@@ -1,12 +1,11 @@
 // Which jaws get a mark, and where it shows.
-import test_tabs { BrowserTab, css, open_blank_tab }
-import ./browsing { eat, open_game, return_to_before, status, tried, type_keys }
+import test_tabs { css }
+import ./browsing {
+  eat, hint_pearl, main_button, open_game, open_saved, return_to_before, status, take_hint, tried,
+  type_keys,
+}
 
 with test_tabs
-
-fn main_button(tab: BrowserTab) -> Text { tab.texts(css(".moves .primary"))[0] }
-
-fn hint_pearl(tab: BrowserTab) -> Text { tab.texts(css(".pearl"))[2] }
 
 test "Go back marks the jaws that it leaves and passes over, however they're reached again" {
   set_time_limit(120s)
@@ -60,7 +59,7 @@ test "a hint marks a dead end, and any word that leads there is warned of" {
   tab.reload()
   expect main_button(tab) == "Go back 1 bite"
   tab.click("Undo")
-  expect tried(tab) == ["TEA dead end"] and hint_pearl(tab) == "Missed: Take no hints"
+  expect tried(tab) == ["TEA dead end"] and hint_pearl(tab) == "Missed"
   type_keys(tab, "eat")
   expect status(tab)[1].starts_with("EAT drops")
     and status(tab)[1].ends_with(". That's a dead end.")
@@ -79,7 +78,7 @@ test "a mark outlasts a visit to another meal, and two tabs agree on it" {
   tab = open_game("/?meal=lagoon-3")
   eat(tab, "yet say seat")
   tab.click("Go back 1 bite")
-  expect tried(tab) == ["SEAT dead end"] and hint_pearl(tab) == "To do: Take no hints"
+  expect tried(tab) == ["SEAT dead end"] and hint_pearl(tab) == "To do"
   tab.visit("/?meal=reef-1")
   eat(tab, "hem")
   tab.visit("/?meal=lagoon-3")
@@ -94,8 +93,7 @@ test "a mark outlasts a visit to another meal, and two tabs agree on it" {
 test "a tab hears of a mark when nothing else has changed" {
   set_time_limit(120s)
   (tab, other) = (open_game("/?meal=lagoon-3"), open_game("/?meal=lagoon-3"))
-  tab.click("Hint")
-  tab.press("escape")
+  take_hint(tab)
   eat(tab, "sea tea")
   expect main_button(other) == "Bite"
   tab.click("Hint")
@@ -118,14 +116,13 @@ test "playing a finished meal again starts with no marks" {
 }
 
 test "a saved mark isn't shown on a jaw that everyday words can finish" {
-  tab = open_blank_tab()
-  tab.set_frame_rate(4)
-
   // These are the dealt jaw, the one after RAW, and the one after LED too.
   jaws = "[[5,6,5,2,2,4],[5,5,5,1,1,4],[4,5,4,0,1,4],[],[-1]]"
   attempt = `{"name":{"waters":"lagoon","number":1},"bites":[[4,1,3],[2,3,0]],"is_hinted":false,`
-  tab.store(:local, "attempts", `{"all":[` + attempt + `"trail":{"marked":` + jaws + "}}]}")
-  tab.visit("/")
+    + `"trail":{"marked":`
+    + jaws
+    + "}}"
+  tab = open_saved(attempt)
   tab.click("Undo")
   expect tried(tab) == ["LED needs a rarer word"] and main_button(tab) == "Bite"
   tab.click("Undo")
@@ -170,7 +167,6 @@ test "a jaw's mark takes the place of a newcomer's lesson" {
   tab = open_game("/?meal=wreck-37")
   eat(tab, "kite")
   expect status(tab)[1].starts_with("A tooth with no dots drops")
-  tab.click("Hint")
-  tab.press("escape")
+  take_hint(tab)
   expect status(tab)[1] == "This jaw is a dead end."
 }

@@ -1,20 +1,22 @@
-import test_tabs { css, open_blank_tab, role }
-import ./browsing { columns, eat, labeled_jaw, open_game, status, type_keys }
+import test_tabs { css, role }
+import ./browsing {
+  columns, eat, hint_pearl, labeled_jaw, new_tab, open_game, open_saved, status, take_hint,
+  type_keys, words_so_far,
+}
 import ./rules/helpers { pinned_meals }
 
 with test_tabs
 
 test "a reload keeps the bites, the hint and a stuck jaw's way back" {
   tab = open_game()
-  tab.click("Hint")
-  tab.press("escape")
+  take_hint(tab)
   eat(tab, "war aye dale")
   tab.reload()
   expect status(tab)[0] == "Stuck jaw!" and tab.is_visible("Go back 2 bites")
-  expect tab.texts(css(".pearl"))[2] == "Missed: Take no hints"
+  expect hint_pearl(tab) == "Missed"
   tab.click("Undo")
   tab.reload()
-  expect tab.texts(css(".eaten li")) == ["WAR", "AYE"]
+  expect words_so_far(tab) == "WAR AYE"
 }
 
 test "a meal waits while another is played" {
@@ -29,7 +31,7 @@ test "a meal waits while another is played" {
   expect tab.is_visible("Reef 1")
   tab.click("Meals")
   tab.click("Lagoon 1")
-  expect tab.texts(css(".eaten li")) == ["WAR"]
+  expect words_so_far(tab) == "WAR"
 }
 
 test "a link opens its meal" { expect open_game("/?meal=wreck-12").is_visible("Wreck 12") }
@@ -44,16 +46,12 @@ test "a link deals the jaw and the snacks that it always has" {
 }
 
 test "what the first version saved still opens" {
-  tab = open_blank_tab()
-  tab.set_frame_rate(4)
   attempt = `{"name":{"waters":"abyss","number":1},"bites":[[0,4,6,3]],"is_hinted":true}`
   souvenir = `{"name":{"waters":"lagoon","number":1},"necklace":[76,68,65,82],`
     + `"words":["LAD","LAD","DARE","REED"],"has_all_gold":false,"is_unaided":true}`
-  tab.store(:local, "attempts", `{"all":[` + attempt + "]}")
-  tab.store(:local, "necklaces", `{"souvenirs":[` + souvenir + "]}")
-  tab.visit("/")
-  expect tab.is_visible("Abyss 1") and tab.texts(css(".eaten li")) == ["TIDE"]
-  expect tab.texts(css(".pearl"))[2] == "Missed: Take no hints"
+  tab = open_saved(attempt, souvenir: souvenir)
+  expect tab.is_visible("Abyss 1") and words_so_far(tab) == "TIDE"
+  expect hint_pearl(tab) == "Missed"
   tab.click("Necklaces")
   expect tab.is_visible("Lagoon 1, 2 pearls: L D A R")
 }
@@ -83,8 +81,7 @@ test "the daily catch goes by the player's own date, and a date has one meal eve
     ("Pacific/Honolulu", "Catch of 2027-02-28", "E2G3L3 W3E3T2 H2A2S1 T3T2 A3E2 D1F2 I3N1R2"),
   )
 
-  tab = open_blank_tab()
-  tab.set_frame_rate(4)
+  tab = new_tab()
   tab.set_time_zone(zone)
   tab.visit("/")
   tab.click("Meals")

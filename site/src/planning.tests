@@ -1,7 +1,7 @@
 // A player plans a deep meal from its rows and the numbers on its snacks, so these tests read all
 // of those from the canvas. Abyss 24 has five rows, and a snack of every length.
 import test_tabs { BrowserTab, wait }
-import ./browsing { columns, labeled_jaw, open_game, type_keys }
+import ./browsing { columns, labeled_jaw, open_game, pick }
 import ./reading { Alphabet, Canvas, DrawnTooth, closest, column_x, learn_front_row, open_large }
 import ./rules/helpers { jaw_of }
 import ./rules/meal { Meal }
@@ -10,10 +10,6 @@ import ./rules/waters { MealName }
 with test_tabs
 
 fn deep_meal() -> Meal { Meal(MealName { waters: :abyss, number: 24 }) }
-
-fn pick(tab: BrowserTab, picks: [Int]) {
-  type_keys(tab, picks.map(column => "{column + 1}").join(""))
-}
 
 type DrawnColumn = List<DrawnTooth?>
 

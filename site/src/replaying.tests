@@ -1,16 +1,12 @@
 // Plays Lagoon 1 more than once, to see which necklace it keeps.
 import test_tabs { BrowserTab, css }
-import ./browsing { eat, open_game }
+import ./browsing { eat, open_game, take_hint }
 
 with test_tabs
 
 // Finishes the meal, and leaves its ending open.
 fn finish(tab: BrowserTab, words: Str, with_hint: Bool = false) {
-  if with_hint {
-    tab.click("Hint")
-    tab.press("escape")
-  }
-
+  if with_hint { take_hint(tab) }
   eat(tab, words)
   tab.click("See your necklace")
 }

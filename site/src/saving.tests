@@ -1,19 +1,14 @@
 // Looks for ways to lose bites, the mark of a hint, or a necklace.
 import random
-import test_tabs { BrowserTab, css, open_blank_tab }
-import ./browsing { eat, open_game, status, type_keys }
+import test_tabs { BrowserTab, css }
+import ./browsing {
+  eat, hint_pearl, open_game, open_saved, status, take_hint, type_keys, words_so_far,
+}
 
 with test_tabs
 
 // The words so far, and whether a hint has been taken.
-fn progress(tab: BrowserTab) -> (Text, Bool) {
-  (tab.texts(css(".eaten li")).join(" "), tab.texts(css(".pearl"))[2] == "Missed: Take no hints")
-}
-
-fn take_hint(tab: BrowserTab) {
-  tab.click("Hint")
-  tab.press("escape")
-}
+fn progress(tab: BrowserTab) -> (Text, Bool) { (words_so_far(tab), hint_pearl(tab) == "Missed") }
 
 test "a meal's necklace leads back to a second attempt that's under way" {
   set_time_limit(120s)
@@ -104,12 +99,9 @@ test "a move in another meal leaves a tab's word and its dialog alone" {
 
 test "a move in another meal leaves a tab alone, even if the rules refuse some of its saved bites" {
   set_time_limit(120s)
-  tab = open_blank_tab()
-  tab.set_frame_rate(4)
   bites = each("[[2,1,0]]", "[[2,1,0],[0,2,3]]", "[[2,1,0],[9,9,9],[2,1,0]]")
   attempt = `{"name":{"waters":"lagoon","number":1},"bites":` + bites + `,"is_hinted":true}`
-  tab.store(:local, "attempts", `{"all":[` + attempt + "]}")
-  tab.visit("/")
+  tab = open_saved(attempt)
   type_keys(tab, "wa")
   tab.click("How to play")
   eat(open_game("/?meal=lagoon-2"), "now")
@@ -175,13 +167,10 @@ test "whatever is saved after storage was full, the best necklace is saved too" 
 
 test "however a finished meal is opened, its necklace is in the collection" {
   set_time_limit(120s)
-  tab = open_blank_tab()
-  tab.set_frame_rate(4)
   bites = `[[2,1,0],[2,1,0],[0,4,1,3],[0,2,3,1]]`
   attempt = `{"name":{"waters":"lagoon","number":1},"bites":` + bites + `,"is_hinted":false}`
-  tab.store(:local, "attempts", `{"all":[` + attempt + "]}")
   address = each("/", "/?meal=lagoon-1", "/?meal=reef-1")
-  tab.visit(address)
+  tab = open_saved(attempt, address: address)
   if address == "/?meal=reef-1" {
     tab.click("Meals")
     tab.click("Lagoon 1")

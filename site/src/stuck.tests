@@ -1,9 +1,12 @@
 // Tries the announcement on jaws that get stuck early and late, in all the waters.
 import json
 import random
-import test_tabs { BrowserTab, css, open_blank_tab }
-import ./browsing { eat, labeled_jaw, open_game, status, tooth, type_keys }
-import ./rules/attempts { Attempt, Attempts }
+import test_tabs { BrowserTab, css }
+import ./browsing {
+  eat, hint_pearl, labeled_jaw, main_button, open_game, open_saved, pick, status, take_hint, tooth,
+  type_keys, words_so_far,
+}
+import ./rules/attempts { Attempt }
 import ./rules/helpers { jaw_of }
 import ./rules/meal { Meal }
 import ./rules/model { Solver }
@@ -32,13 +35,8 @@ fn stuck_game(waters: Waters, bite_count: Int) -> Play {
 
 // Opens the page as it was just before this game's last bite.
 fn open_before_last_bite(play: Play) -> BrowserTab {
-  tab = open_blank_tab()
-  tab.set_frame_rate(4)
   bites = play.bites[..play.bites.size - 1]
-  attempt = Attempt { name: play.meal.name, bites, is_hinted: false }
-  tab.store(:local, "attempts", json.encode(Attempts { all: [attempt] }))
-  tab.visit("/")
-  tab
+  open_saved(json.encode(Attempt { name: play.meal.name, bites, is_hinted: false }))
 }
 
 fn looks_stuck(tab: BrowserTab) -> List<Bool> {
@@ -60,7 +58,7 @@ test "a stuck jaw is announced with its bite, and Go back stops where everyday w
 
   last_bite = play.bites[play.bites.size - 1]
   if play.bites.size % 2 == 0 {
-    type_keys(tab, last_bite.map(column => "{column + 1}").join(""))
+    pick(tab, last_bite)
     tab.press("enter")
   } else {
     for column in last_bite { tab.click(tooth(column)) }
@@ -85,9 +83,8 @@ test "a stuck jaw is announced with its bite, and Go back stops where everyday w
 test "the announcement replaces a hint or a refusal, and goes when another meal is opened" {
   play = stuck_game(:abyss, 6)
   tab = open_before_last_bite(play)
-  tab.click("Hint")
-  tab.press("escape")
-  type_keys(tab, play.bites[play.bites.size - 1].map(column => "{column + 1}").join(""))
+  take_hint(tab)
+  pick(tab, play.bites[play.bites.size - 1])
 
   // The word is full, so this letter is refused.
   type_keys(tab, "e")
@@ -111,7 +108,7 @@ test "a tight jaw is announced at once, even in place of a newcomer's lesson, an
   notice = "No everyday word fits, but 5 others do. Try plurals and endings."
   expect status(tab)[1] == notice and looks_stuck(tab) == [false, false, false]
   eat(tab, "winks")
-  expect tab.texts(css(".eaten li")) == ["PINT", "WINKS"]
+  expect words_so_far(tab) == "PINT WINKS"
 }
 
 test "Go back passes over a jaw that only a rare word can finish" {
@@ -128,12 +125,12 @@ test "a tight jaw offers Go back, until a letter is picked" {
   eat(tab, "raw led lead")
   tab.reload()
   expect status(tab)[1] == "No everyday word fits, but 1 other does. Try plurals and endings."
-  expect tab.texts(css(".moves .primary")) == ["Go back 2 bites"]
+  expect main_button(tab) == "Go back 2 bites"
   type_keys(tab, "e")
-  expect tab.texts(css(".moves .primary")) == ["Bite E"]
+  expect main_button(tab) == "Bite E"
   tab.press("backspace")
   tab.click("Go back 2 bites")
-  expect tab.texts(css(".eaten li")) == ["RAW"]
+  expect words_so_far(tab) == "RAW"
 }
 
 test "Go back says so if some gold is out of reach where it lands, and takes no hint" {
@@ -141,5 +138,5 @@ test "Go back says so if some gold is out of reach where it lands, and takes no 
   eat(tab, "yet say seat")
   tab.click("Go back 1 bite")
   expect status(tab)[1] == "Some gold is out of reach from here."
-  expect tab.texts(css(".pearl"))[2] == "To do: Take no hints"
+  expect hint_pearl(tab) == "To do"
 }

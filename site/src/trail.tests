@@ -1,7 +1,8 @@
 // Moves back and forth along the trail.
-import test_tabs { BrowserTab, css, open_blank_tab }
+import test_tabs { css }
 import ./browsing {
-  eat, labeled_jaw, open_game, return_to_before, status, tooth, tried, type_keys, words_so_far,
+  eat, hint_pearl, labeled_jaw, open_game, open_saved, return_to_before, status, tooth, tried,
+  type_keys, words_so_far,
 }
 
 with test_tabs
@@ -19,11 +20,8 @@ test "Redo drops a half-spelled word, and is a bite like any other" {
 }
 
 test "a game that was saved before the trail can be undone and redone" {
-  tab = open_blank_tab()
-  tab.set_frame_rate(4)
   attempt = `{"name":{"waters":"lagoon","number":1},"bites":[[4,1,3],[2,3,0]],"is_hinted":true}`
-  tab.store(:local, "attempts", `{"all":[` + attempt + "]}")
-  tab.visit("/")
+  tab = open_saved(attempt)
   expect words_so_far(tab) == "RAW LED" and labeled_jaw(tab) == "D2R2 A2D3 L1E3 - Y1 E3D1"
   for word in ["LED", "RAW"] {
     tab.click("Undo")
@@ -32,7 +30,7 @@ test "a game that was saved before the trail can be undone and redone" {
 
   for _ in 0..2 { tab.click("Redo") }
   expect words_so_far(tab) == "RAW LED" and labeled_jaw(tab) == "D2R2 A2D3 L1E3 - Y1 E3D1"
-  expect tab.texts(css(".pearl"))[2] == "Missed: Take no hints"
+  expect hint_pearl(tab) == "Missed"
 }
 
 test "a necklace leads back to an attempt that has only a trail, and doesn't call it a new one" {

@@ -1,4 +1,4 @@
-import test_tabs { BrowserTab, css, role }
+import test_tabs { BrowserTab, role }
 import ./browsing { eat, open_game, type_keys, unfinished, words_so_far }
 
 with test_tabs

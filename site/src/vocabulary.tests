@@ -1,7 +1,8 @@
 // What a player sees of the word list, in real meals.
-import test_tabs { BrowserTab, css, open_blank_tab }
+import test_tabs { BrowserTab, css }
 import ./browsing {
-  columns, eat, labeled_jaw, open_game, status, type_keys, unfinished, words_so_far,
+  columns, eat, labeled_jaw, main_button, open_game, open_saved, status, type_keys, unfinished,
+  words_so_far,
 }
 
 with test_tabs
@@ -49,7 +50,7 @@ test "DUG is accepted, and drops U and G" {
   type_keys(tab, "dug")
   expect status(tab)[1].starts_with("DUG drops U and G,")
   tab.press("enter")
-  expect tab.texts(css(".eaten li")) == ["JOY", "HOLY", "GLOW", "DUG"]
+  expect words_so_far(tab) == "JOY HOLY GLOW DUG"
   expect tab.name_of(css("#picture")).ends_with(" U G.")
 }
 
@@ -113,21 +114,11 @@ test "nor on its way to NIGHT, whoever spelled the first letters" {
   expect hints(tab, 1) == ["NIGH."]
 }
 
-fn open_saved(name: Str, bites: Str, souvenirs: Str = "") -> BrowserTab {
-  tab = open_blank_tab()
-  tab.set_frame_rate(4)
-  attempt = `{"name":` + name + `,"bites":` + bites + `,"is_hinted":false}`
-  tab.store(:local, "attempts", `{"all":[` + attempt + "]}")
-  tab.store(:local, "necklaces", `{"souvenirs":[` + souvenirs + "]}")
-  tab.visit("/")
-  tab
-}
-
 // The bite is COCK.
-fn open_saved_abyss() -> BrowserTab { open_saved(`{"waters":"abyss","number":28}`, "[[0,1,4,6]]") }
+const coarse_abyss = `{"name":{"waters":"abyss","number":28},"bites":[[0,1,4,6]],"is_hinted":false}`
 
 test "a meal that was saved with a coarse first bite opens with no bites" {
-  tab = open_saved_abyss()
+  tab = open_saved(coarse_abyss)
   expect tab.is_visible("Abyss 28") and tab.is_disabled("Undo")
   expect columns(tab)[0].starts_with("C 2,")
 }
@@ -140,8 +131,9 @@ test "a meal that was finished with a coarse word opens before it, and keeps its
     + `,"necklace":[76,65,87,78,67,72,79,67,75,84,87,82],`
     + `"words":["LAWN","LAW","RANCH","WORN","COCK","CHOCK","WET","POWER"],`
     + `"has_all_gold":true,"is_unaided":true}`
-  tab = open_saved(name, bites, souvenirs: souvenir)
-  expect tab.texts(css(".eaten li")) == ["LAWN", "LAW", "RANCH", "WORN"]
+  attempt = `{"name":` + name + `,"bites":` + bites + `,"is_hinted":false}`
+  tab = open_saved(attempt, souvenir: souvenir)
+  expect words_so_far(tab) == "LAWN LAW RANCH WORN"
   tab.click("Meals")
   expect unfinished(tab) == ["Wreck 52 4 of 8 snacks"]
   tab.click("Close")
@@ -153,10 +145,10 @@ test "a meal that was finished with a coarse word opens before it, and keeps its
 
 test "a meal that opened before a coarse bite keeps its word when another tab saves" {
   set_time_limit(120s)
-  tab = open_saved_abyss()
+  tab = open_saved(coarse_abyss)
   type_keys(tab, "loc")
   eat(open_game("/?meal=lagoon-2"), "now")
-  expect tab.texts(css(".moves .primary")) == ["Bite LOC"]
+  expect main_button(tab) == "Bite LOC"
 }
 
 test "a meal that's dealt differently now keeps its necklace, and the bites that still fit" {
@@ -166,7 +158,8 @@ test "a meal that's dealt differently now keeps its necklace, and the bites that
     + name
     + `,"necklace":[83,87,65,78,75,71,65,78,73,69],`
     + `"words":["WAG","SANG","SWAN","INK","GAIN","UNTIE"],"has_all_gold":true,"is_unaided":true}`
-  tab = open_saved(name, bites, souvenirs: souvenir)
+  attempt = `{"name":` + name + `,"bites":` + bites + `,"is_hinted":false}`
+  tab = open_saved(attempt, souvenir: souvenir)
   expect tab.is_visible("Reef 16") and tab.is_disabled("Undo")
   tab.click("Hint")
   tab.click("Necklaces")
