@@ -1,5 +1,6 @@
-import test_tabs { BrowserTab, TestColor, becomes_true, css, role, wait }
+import test_tabs { becomes_true, css, role, wait }
 import ./browsing { columns, eat, open_game, status, take_hint }
+import ./reading { card_canvas, gold }
 
 with test_tabs
 
@@ -55,21 +56,14 @@ test "the necklace can be saved as a picture" {
   expect tab.downloads()[0].name == "Necklace from Lagoon 1.png"
 }
 
-// The card is 800 units square.
-fn card_color(tab: BrowserTab, x: F64, y: F64) -> TestColor {
-  scale = tab.bounding_box(css("#keepsake")).width / 800.0
-  tab.color_at(css("#keepsake"), x * scale, y * scale)
-}
-
 test "the card shows the pearls that were earned, and the gold tooth in its place" {
   tab = open_game()
   take_hint(tab)
   eat(tab, "lad lad draw reed")
   wait(3s)
-  pearl = TestColor { r: 0xf4, g: 0xe9, b: 0xff, a: 255 }
-  expect [338.0, 400.0, 462.0].map(x => card_color(tab, x, 232.0) == pearl) == [true, true, false]
+  (card, pearl) = (card_canvas(tab), "#f4e9ff")
+  expect [338.0, 400.0, 462.0].map(x => card.color(x, 232.0) == pearl) == [true, true, false]
 
   // The necklace is L D R A W E, so the gold tooth is the second on the right.
-  gold = TestColor { r: 0xff, g: 0xcf, b: 0x4a, a: 255 }
-  expect card_color(tab, 566.0, 657.0) == gold and card_color(tab, 234.0, 657.0) != gold
+  expect card.color(566.0, 657.0) == gold and card.color(234.0, 657.0) != gold
 }

@@ -2,7 +2,9 @@
 // of those from the canvas. Abyss 24 has five rows, and a snack of every length.
 import test_tabs { BrowserTab, wait }
 import ./browsing { columns, labeled_jaw, open_game, pick }
-import ./reading { Alphabet, Canvas, DrawnTooth, closest, column_x, learn_front_row, open_large }
+import ./reading {
+  Alphabet, Canvas, DrawnTooth, closest, column_x, glow, ivory, learn_front_row, open_large,
+}
 import ./rules/helpers { jaw_of }
 import ./rules/meal { Meal }
 import ./rules/waters { MealName }
@@ -82,14 +84,14 @@ test "a whole word fills the snack's boxes, and lights just the spares that its 
     pick(tab, picks)
     wait(300ms)
     boxes =
-      List.filled_by(13, at => 29.0 * F64(at - 6)).filter(x => canvas.color(x, 386.0) == "#fffaf0")
+      List.filled_by(13, at => 29.0 * F64(at - 6)).filter(x => canvas.color(x, 386.0) == ivory)
     expect boxes == List.filled_by(picks.size, at => 29.0 * F64(2 * at + 1 - picks.size))
 
     before = copy game.columns
     game.bite(picks)
     for column, teeth in game.columns {
       has_risen = not teeth.is_empty() and teeth == before[column][1..]
-      expect (canvas.color(column_x(column), 642.8) == "#5ff5e0") == has_risen
+      expect (canvas.color(column_x(column), 642.8) == glow) == has_risen
     }
 
     tab.press("enter")

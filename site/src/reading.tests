@@ -1,7 +1,12 @@
-// Reads teeth and numbers back from the canvas's pixels. The places are worked out by hand for a
-// jaw of seven columns, in the stage's units: 720 across, with 0 in the middle.
+// Helpers that read colors, teeth and numbers back from a canvas's pixels. The teeth's places are
+// worked out by hand for seven columns, in the stage's units: 720 across, with 0 in the middle.
 import test_tabs { BrowserTab, TestColor, css, wait }
 import ./browsing { labeled_jaw, open_game }
+
+pub const dark = "#14293d"
+pub const ivory = "#fffaf0"
+pub const gold = "#ffcf4a"
+pub const glow = "#5ff5e0"
 
 // The window is tall, so that the small letters have enough pixels to be told apart.
 pub fn open_large(address: Str) -> BrowserTab {
@@ -38,10 +43,11 @@ pub fn Canvas.from(self, x: F64, y: F64, scale: F64 = 1.0, angle: F64 = 0.0) -> 
   }
 }
 
+// A color as CSS writes it, which has its opacity too unless it's opaque.
 pub fn Canvas.color(self, x: F64, y: F64) -> Text {
   point = @from(x, y)
-  TestColor { r, g, b, .. } = @tab.color_at(@target, point.x, point.y)
-  "#{Int(r).hex(2)}{Int(g).hex(2)}{Int(b).hex(2)}"
+  TestColor { r, g, b, a } = @tab.color_at(@target, point.x, point.y)
+  "#{r.hex(2)}{g.hex(2)}{b.hex(2)}{if a == 255 { "" } else { a.hex(2) }}"
 }
 
 // How much ink there is, from 0 to 1, at each point of a grid that is five across.
@@ -77,15 +83,15 @@ pub fn Canvas.tooth(self, column: Int, row: Int) -> DrawnTooth? {
   x = column_x(column)
   (y, scale) = if row == 0 { (548.0, 1.0) } else { (562.0 + 66.0 * F64(row), 0.56) }
   crown = @color(x - 8.0 * scale, y - 56.0 * scale)
-  if crown is not "#fffaf0" | "#ffcf4a" { return none }
+  if crown != ivory and crown != gold { return none }
 
   // One or three dots are at other places than two are.
   places = [-21.0, -10.5, 0.0, 10.5, 21.0]
   DrawnTooth {
     // The last row is below the line, where a J may differ from an I.
     shape: @shape(x, y - 26.5 * scale, 30.0 * scale, 35.0 * scale, 6),
-    dots: places.count(offset => @color(x + offset * scale, y + 10.5 * scale) == "#14293d"),
-    is_gold: crown == "#ffcf4a",
+    dots: places.count(offset => @color(x + offset * scale, y + 10.5 * scale) == dark),
+    is_gold: crown == gold,
   }
 }
 
@@ -104,9 +110,9 @@ pub data DrawnBead { shape: Shape, is_gold: Bool }
 // The fallen tooth that hangs down from the origin. Its letter is turned by `letter_angle`.
 pub fn Canvas.bead(self, letter_angle: F64 = 0.0) -> DrawnBead? {
   crown = @color(4.0, 68.0)
-  if crown is not "#fffaf0" | "#ffcf4a" { return none }
+  if crown != ivory and crown != gold { return none }
   letter = @from(0.0, 30.0, angle: letter_angle)
-  DrawnBead { shape: letter.shape(0.0, 3.5, 30.0, 35.0, 6), is_gold: crown == "#ffcf4a" }
+  DrawnBead { shape: letter.shape(0.0, 3.5, 30.0, 35.0, 6), is_gold: crown == gold }
 }
 
 const drawn_digits = """

@@ -1,29 +1,22 @@
 // These tests read the canvas's own pixels, at places that are worked out by hand in the stage's
 // units: 720 across, with 0 in the middle.
-import test_tabs { BrowserTab, TestColor, css, wait }
+import test_tabs { BrowserTab, css, wait }
 import ./browsing { eat, open_game, type_keys }
+import ./reading { Canvas, dark, glow, gold, ivory }
 
 with test_tabs
 
-const dark = TestColor { r: 0x14, g: 0x29, b: 0x3d, a: 255 }
-const red = TestColor { r: 0xff, g: 0x4d, b: 0x4d, a: 255 }
-const ivory = TestColor { r: 0xff, g: 0xfa, b: 0xf0, a: 255 }
-const gold = TestColor { r: 0xff, g: 0xcf, b: 0x4a, a: 255 }
+const red = "#ff4d4d"
 
-fn color(tab: BrowserTab, x: F64, y: F64) -> TestColor {
-  stage = tab.bounding_box(css("#stage"))
-  scale = stage.width / 720.0
-  tab.color_at(css("#picture"), stage.x + (x + 360.0) * scale, stage.y + y * scale)
-}
-
-fn column_x(column: Int) -> F64 { 105.0 * F64(column) - 262.5 }
+// The Lagoon's jaws have six columns.
+fn lagoon_x(column: Int) -> F64 { 105.0 * F64(column) - 262.5 }
 
 // Counts each tooth's dots. One or three dots are at other places than two are.
-fn dots(tab: BrowserTab, y: F64, scale: F64, shade: TestColor) -> List<Int> {
-  offsets = [-21.0, -10.5, 0.0, 10.5, 21.0]
+fn dots(tab: BrowserTab, y: F64, scale: F64, shade: Str) -> List<Int> {
+  (canvas, offsets) = (Canvas(tab), [-21.0, -10.5, 0.0, 10.5, 21.0])
   List.filled_by(
     6,
-    column => offsets.count(x => color(tab, column_x(column) + x * scale, y) == shade),
+    column => offsets.count(x => canvas.color(lagoon_x(column) + x * scale, y) == shade),
   )
 }
 
@@ -35,8 +28,8 @@ test "the dots on the teeth show their wear, and the point that a word will cost
   wait(1s)
   expect front_dots(tab) == [3, 3, 2, 1, 1, 3]
   expect spare_dots(tab) == [2, 3, 3, 1, 1, 1]
-  expect color(tab, column_x(3) - 8.0, 490.0) == gold
-    and color(tab, column_x(2) - 8.0, 490.0) == ivory
+  expect Canvas(tab).color(lagoon_x(3) - 8.0, 490.0) == gold
+    and Canvas(tab).color(lagoon_x(2) - 8.0, 490.0) == ivory
 
   type_keys(tab, "law")
   wait(1s)
@@ -53,11 +46,11 @@ test "fallen teeth hang on the necklace in order, until the bite is undone" {
   tab = open_game()
   eat(tab, "war")
   wait(2s)
-  expect color(tab, -20.0, 738.0) == gold and color(tab, 26.0, 738.0) == ivory
+  expect Canvas(tab).color(-20.0, 738.0) == gold and Canvas(tab).color(26.0, 738.0) == ivory
   expect tab.name_of(css("#picture")).ends_with("Teeth on its necklace: W R.")
   tab.click("Undo")
   wait(1s)
-  expect color(tab, -20.0, 738.0) != gold and color(tab, 26.0, 738.0) != ivory
+  expect Canvas(tab).color(-20.0, 738.0) != gold and Canvas(tab).color(26.0, 738.0) != ivory
 }
 
 test "undoing in the middle of a bite's animation leaves a whole jaw" {
@@ -75,19 +68,20 @@ test "with reduced motion, a bite shows at once" {
   eat(tab, "war")
   wait(300ms)
   expect front_dots(tab) == [3, 2, 2, 1, 1, 3]
-  expect color(tab, -20.0, 738.0) == gold
+  expect Canvas(tab).color(-20.0, 738.0) == gold
 }
 
 test "each tooth is drawn with its own letter" {
   // This meal's front row is N R I O T W. An I has ink in its middle, and an O has a hole.
   tab = open_game("/?meal=lagoon-2")
   wait(1s)
-  expect color(tab, column_x(2), 518.0) == dark and color(tab, column_x(3), 518.0) == ivory
+  expect Canvas(tab).color(lagoon_x(2), 518.0) == dark
+    and Canvas(tab).color(lagoon_x(3), 518.0) == ivory
 
   // The I drops, and the O behind it moves up.
   eat(tab, "win")
   wait(2s)
-  expect color(tab, column_x(2), 518.0) == ivory
+  expect Canvas(tab).color(lagoon_x(2), 518.0) == ivory
 }
 
 test "the mouth has a box for each letter of the word, filled from the left" {
@@ -95,7 +89,7 @@ test "the mouth has a box for each letter of the word, filled from the left" {
   eat(tab, "lad lad")
   type_keys(tab, "dra")
   wait(2s)
-  expect [-87.0, -29.0, 29.0, 87.0].map(x => color(tab, x, 386.0) == ivory)
+  expect [-87.0, -29.0, 29.0, 87.0].map(x => Canvas(tab).color(x, 386.0) == ivory)
     == [true, true, true, false]
 }
 
@@ -103,17 +97,16 @@ test "the snacks to come line up from the left" {
   tab = open_game()
   tab.set_reduced_motion(true)
   wait(1s)
-  cod = TestColor { r: 0xc9, g: 0xb3, b: 0x6b, a: 255 }
-  tuna = TestColor { r: 0x5b, g: 0x8f, b: 0xe0, a: 255 }
-  expect color(tab, -98.0, 37.0) == cod and color(tab, 102.0, 40.0) == tuna
+  (cod, tuna) = ("#c9b36b", "#5b8fe0")
+  expect Canvas(tab).color(-98.0, 37.0) == cod and Canvas(tab).color(102.0, 40.0) == tuna
 }
 
 test "only a spare that the word would bring up is lit" {
   tab = open_game()
   type_keys(tab, "law")
   wait(1s)
-  glow = TestColor { r: 0x5f, g: 0xf5, b: 0xe0, a: 255 }
-  expect color(tab, column_x(3), 642.8) == glow and color(tab, column_x(2), 642.8) != glow
+  expect Canvas(tab).color(lagoon_x(3), 642.8) == glow
+    and Canvas(tab).color(lagoon_x(2), 642.8) != glow
 }
 
 test "a stuck jaw is written in the mouth, until the bite is undone" {
@@ -127,5 +120,5 @@ test "a stuck jaw is written in the mouth, until the bite is undone" {
 }
 
 fn gold_in_mouth(tab: BrowserTab) -> Int {
-  List.filled_by(40, at => 8.0 * F64(at - 20)).count(x => color(tab, x, 408.0) == gold)
+  List.filled_by(40, at => 8.0 * F64(at - 20)).count(x => Canvas(tab).color(x, 408.0) == gold)
 }
