@@ -7,7 +7,7 @@ import ./browsing {
   type_keys, words_so_far,
 }
 import ./rules/attempts { Attempt }
-import ./rules/helpers { jaw_of }
+import ./rules/helpers { bite_with, jaw_of }
 import ./rules/meal { Meal }
 import ./rules/model { Solver }
 import ./rules/play { Play }
@@ -23,8 +23,7 @@ fn stuck_game(waters: Waters, bite_count: Int) -> Play {
   for _ in 0..300 {
     var play = copy fresh
     while rng.choice(solver.bites(play.game)) is some(picks) {
-      play.spell(picks) catch _ { panic("the solver's teeth were refused") }
-      play.bite() catch _ { panic("the solver's word was refused") }
+      bite_with(edit play, picks) catch _ { panic("the solver's bite was refused") }
     }
 
     if play.bites.size == bite_count and not play.game.is_finished() { return play }

@@ -1,4 +1,5 @@
 import random
+import ./rules/helpers { bite_with }
 import ./rules/meal { Meal }
 import ./rules/model { Solver }
 import ./rules/waters { MealName }
@@ -6,11 +7,7 @@ import ./rules/waters { MealName }
 fn abyss_after(bite_count: Int) -> Play {
   var play = Play(Meal(MealName { waters: :abyss, number: 24 }))
   route = copy play.meal.route
-  for picks in route[..bite_count] {
-    play.spell(picks)
-    play.bite()
-  }
-
+  for picks in route[..bite_count] { bite_with(edit play, picks) }
   play.spell(route[bite_count])
   play
 }

@@ -1,15 +1,10 @@
 import random
-import ./helpers { first_lagoon }
+import ./helpers { bite_with, first_lagoon }
 import ./meal { Meal }
 import ./model { Outlook, Solver, after_bite }
 import ./standing { all_bites, is_tight, standing_of }
 import ./waters { MealName, Waters }
 import ./words { coarse_words, everyday_words, other_words }
-
-fn bite_with(edit play: Play, picks: [Int]) {
-  play.spell(picks)
-  play.bite()
-}
 
 test "after any careless start, following the advice finishes the meal as it says" {
   waters = each(Waters.all)

@@ -1,5 +1,5 @@
 import ./advice { go_back }
-import ./helpers { first_lagoon, say }
+import ./helpers { bite_with, first_lagoon, first_lagoon_after, say }
 import ./standing { all_bites }
 
 test "a meal is resumed as it was left, even after another has been played" {
@@ -57,8 +57,7 @@ test "in any waters, a meal comes back from JSON just as it was left" (
       :bite(choice) => {
         bites = all_bites(play.game)
         if bites.is_empty() { continue }
-        play.spell(bites[choice % bites.size])
-        play.bite()
+        bite_with(edit play, bites[choice % bites.size])
       }
       :undo => if not play.bites.is_empty() { play.rewind_to(play.bites.size - 1) }
       :go_back => go_back(edit play)
@@ -79,7 +78,6 @@ test "in any waters, a meal comes back from JSON just as it was left" (
 test "a save from before the trail has the bites that stand as its trail" {
   saved = `{"all":[{"name":{"waters":"lagoon","number":1},"is_hinted":false,`
     + `"bites":[[4,1,3],[2,3,0],[9,9,9]]}]}`
-  var play = first_lagoon()
-  for word in ["RAW", "LED"] { say(edit play, word) }
+  play = first_lagoon_after("RAW LED")
   expect json.decode<Attempts>(saved).resume(play.meal.name) == play
 }

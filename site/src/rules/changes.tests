@@ -1,15 +1,8 @@
 import ./attempts { attempt_of }
-import ./helpers { first_lagoon, say }
+import ./helpers { first_lagoon_after }
 
-// An attempt at the first lagoon.
 fn after(words: Str, with_hint: Bool = false) -> Attempt {
-  var play = first_lagoon()
-  if with_hint { play.note_hint() }
-  for word in words.words() {
-    say(edit play, word) catch _ { panic("{word} was refused") }
-  }
-
-  attempt_of(play)
+  attempt_of(first_lagoon_after(words, with_hint: with_hint))
 }
 
 // What's stored when a tab that went from `before` to `mine` saves after one that got to `theirs`.

@@ -1,7 +1,5 @@
 // There's no dictionary to compare the list with, so these look for holes in families of words.
-import ./words { everyday_words, is_word, other_words }
-
-fn capitals(words: Str) -> List<Text> { words.words().list().map(word => word.upper_ascii()) }
+import ./words { everyday_words, is_word, other_words, read_words }
 
 const irregular_verb_forms = """
   arisen arose ate awoke awoken bade beaten became been began begun bent bidden bit bitten bled
@@ -26,7 +24,7 @@ const irregular_plurals = """
   """
 
 test "the irregular forms of everyday verbs are known, and so are irregular plurals" {
-  forms = capitals(each(irregular_verb_forms, irregular_plurals))
+  forms = read_words(each(irregular_verb_forms, irregular_plurals))
   expect forms.filter(form => not is_word(form)) == []
 }
 
@@ -60,7 +58,7 @@ fn regular_plural(word: Str) -> Text {
 }
 
 test "every everyday word has its plural, unless it's known to have none" {
-  exceptions = Set.of(capitals(without_plural))
+  exceptions = Set.of(read_words(without_plural))
   plurals =
     everyday_words.filter(word => not exceptions.has(word)).map(word => regular_plural(word))
   expect plurals.filter(plural => plural.size <= 6 and not is_word(plural)) == []
@@ -103,7 +101,7 @@ const rarer_without_plural = """
   """
 
 test "so does every other word that doesn't end in -S, -ED or -LY" {
-  exceptions = Set.of(capitals(rarer_without_plural))
+  exceptions = Set.of(read_words(rarer_without_plural))
   plurals = other_words
     .filter(
       word => not exceptions.has(word) and not ["S", "ED", "LY"].any(end => word.ends_with(end))
@@ -128,7 +126,7 @@ test "a last consonant after one vowel is doubled, unless the stress comes earli
       and not is_word("{word}E")
   })
 
-  expect known_with("ED", stems).sorted() == capitals("edited evened exited ironed opened")
+  expect known_with("ED", stems).sorted() == read_words("edited evened exited ironed opened")
   expect known_with("ING", stems) == []
 }
 
@@ -139,7 +137,7 @@ const verbs_without_regular_past = """
   """
 
 test "an irregular verb has no regular past" {
-  stems = capitals(verbs_without_regular_past).flat_map(verb => {
+  stems = read_words(verbs_without_regular_past).flat_map(verb => {
     [Text(verb.strip_suffix("E") else verb), "{verb}{Char(verb[verb.size - 1])}"]
   })
 
@@ -147,8 +145,8 @@ test "an irregular verb has no regular past" {
 }
 
 test "a noun with an irregular plural has no regular one" {
-  expect known_with("S", capitals("calf echo elf half hero life self thief veto wife")) == []
-  expect known_with("ES", capitals("loch tach tech")) == []
+  expect known_with("S", read_words("calf echo elf half hero life self thief veto wife")) == []
+  expect known_with("ES", read_words("loch tach tech")) == []
 }
 
 test "a word in -CHES or -SHES has its singular" {

@@ -31,6 +31,21 @@ pub fn say(edit play: Play, word: Str) {
   play.bite()
 }
 
+pub fn bite_with(edit play: Play, picks: [Int]) {
+  play.spell(picks)
+  play.bite()
+}
+
+pub fn first_lagoon_after(words: Str, with_hint: Bool = false) -> Play {
+  var play = first_lagoon()
+  if with_hint { play.note_hint() }
+  for word in words.words() {
+    say(edit play, word) catch _ { panic("{word} was refused") }
+  }
+
+  play
+}
+
 pub data PinnedMeal { slug: Text, jaw: Text, snacks: Text }
 
 // What these names have always dealt. People share meals by name, and a saved game is only a name

@@ -1,4 +1,4 @@
-import ./helpers { first_lagoon, jaw_of, say }
+import ./helpers { first_lagoon, first_lagoon_after, jaw_of, say }
 
 // The first lagoon's jaw is D3R2 A3D3 L2E3 W1E1 R1Y1 E3D1, and its snacks take 3, 3, 4 and 4.
 
@@ -38,8 +38,7 @@ test "only a letter that goes on spelling the hint's word takes the hint's tooth
     ([4, 3], "D", [4, 3, 0]),
   )
 
-  var play = first_lagoon()
-  say(edit play, "WAD")
+  var play = first_lagoon_after("WAD")
   play.remember_hint([4, 5, 0])
   for column in taps { play.toggle(column) }
   for letter in typed.bytes { play.type_letter(letter) }
@@ -47,8 +46,7 @@ test "only a letter that goes on spelling the hint's word takes the hint's tooth
 }
 
 test "a letter takes the other tooth if the hint's was tapped for an earlier letter" {
-  var play = first_lagoon()
-  for word in ["WAD", "LAD"] { say(edit play, word) }
+  var play = first_lagoon_after("WAD LAD")
   play.remember_hint([4, 5, 3, 0])
   for column in [4, 3] { play.toggle(column) }
   play.type_letter('E')
@@ -56,8 +54,7 @@ test "a letter takes the other tooth if the hint's was tapped for an earlier let
 }
 
 test "in a full word, picking a tooth's twin uses that one in its place" {
-  var play = first_lagoon()
-  say(edit play, "WAD")
+  var play = first_lagoon_after("WAD")
   for letter in "RED".bytes { play.type_letter(letter) }
   expect play.picks == [4, 3, 0]
   expect play.type_letter('E') fails Slip.word_is_full

@@ -1,13 +1,7 @@
-import ./helpers { first_lagoon, say }
+import ./helpers { first_lagoon, first_lagoon_after }
 
 fn finish(words: Str, with_hint: Bool = false) -> Souvenir {
-  var play = first_lagoon()
-  if with_hint { play.note_hint() }
-  for word in words.words() {
-    say(edit play, word) catch _ { panic("{word} was refused") }
-  }
-
-  souvenir_of(play) else panic("the meal isn't finished")
+  souvenir_of(first_lagoon_after(words, with_hint: with_hint)) else panic("the meal isn't finished")
 }
 
 expect souvenir_of(first_lagoon()) is none

@@ -1,6 +1,6 @@
 import random
 import ./advice { go_back }
-import ./helpers { first_lagoon, jaw_of }
+import ./helpers { bite_with, first_lagoon, jaw_of }
 import ./meal { Meal }
 import ./model { Solver, after_bite }
 import ./play { Play }
@@ -20,10 +20,9 @@ fn Diary.tried_at(self, game: Game) -> List<Picks> {
   found
 }
 
-fn bite_with(edit play: Play, edit diary: Diary, picks: Picks) {
+fn bite_and_log(edit play: Play, edit diary: Diary, picks: Picks) {
   diary.bites.push((jaw_of(play.game), picks))
-  play.spell(picks)
-  play.bite()
+  bite_with(edit play, picks)
   if not play.game.is_finished() and all_bites(play.game).is_empty() {
     diary.marked.add(jaw_of(play.game))
   }
@@ -43,7 +42,7 @@ test "however a player wanders, the trail agrees with a plain log of every bite"
   while diary.bites.size < 350 {
     choices = if rng.chance(0.3) { diary.tried_at(play.game) } else { all_bites(play.game) }
     if rng.chance(0.7) and rng.choice(choices) is some(picks) {
-      bite_with(edit play, edit diary, picks)
+      bite_and_log(edit play, edit diary, picks)
     } else if not play.bites.is_empty() {
       play.rewind_to(if rng.chance(0.7) { play.bites.size - 1 } else { rng.below(play.bites.size) })
     }
@@ -57,7 +56,7 @@ fn explore(edit play: Play, edit diary: Diary, edit jaws: List<Game>) {
   jaws.push(play.game)
   for picks in all_bites(play.game) {
     if Set.of(diary.bites).size == 400 { return }
-    bite_with(edit play, edit diary, picks)
+    bite_and_log(edit play, edit diary, picks)
     explore(edit play, edit diary, edit jaws)
     play.rewind_to(play.bites.size - 1)
   }
@@ -85,7 +84,7 @@ test "just the jaws that were stuck or gone back over are marked, and each mark 
     var rng = random.new(number)
     for _ in 0..150 {
       if rng.chance(0.75) and rng.choice(solvers.whole.bites(play.game)) is some(picks) {
-        bite_with(edit play, edit diary, picks)
+        bite_and_log(edit play, edit diary, picks)
       } else if solvers.true_mark(play.game) is not none and rng.chance(0.5) {
         var left = copy play
         while solvers.true_mark(left.game) is not none {

@@ -19,7 +19,7 @@ const everyday_set: Set<Text> = Set.of(everyday_words)
 const all_words: Set<Text> = Set.of(everyday_words + other_words)
 const coarse_forms: Set<Text> = Set.of(coarse_words + coarse_words.map(word => plural_of(word)))
 
-fn read_words(file: [u8]) -> List<Text> {
+pub fn read_words(file: [u8]) -> List<Text> {
   file.words().list().map(word => word.upper_ascii().utf8_lossy())
 }
 
