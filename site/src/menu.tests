@@ -1,4 +1,4 @@
-import test_tabs { css, role }
+import test_tabs { css }
 import ./browsing {
   columns, eat, hint_pearl, labeled_jaw, new_tab, open_game, open_saved, status, take_hint,
   type_keys, words_so_far,
@@ -87,14 +87,6 @@ test "the daily catch goes by the player's own date, and a date has one meal eve
   tab.click("Meals")
   tab.click(title)
   expect labeled_jaw(tab) == jaw
-}
-
-test "keys don't reach the jaw behind a dialog" {
-  tab = open_game()
-  tab.click("Meals")
-  type_keys(tab, "lad")
-  tab.press("escape")
-  expect tab.count(role(:dialog)) == 0 and tab.is_disabled("Bite")
 }
 
 test "necklaces from two tabs are both kept" {

@@ -1,10 +1,10 @@
-// Tries the announcement on jaws that get stuck early and late, in all the waters.
+// How a stuck or tight jaw is announced, and where Go back lands.
 import json
 import random
 import test_tabs { BrowserTab, css }
 import ./browsing {
-  eat, hint_pearl, labeled_jaw, main_button, open_game, open_saved, pick, status, take_hint, tooth,
-  type_keys, words_so_far,
+  columns, eat, hint_pearl, labeled_jaw, main_button, open_game, open_saved, pick, status,
+  take_hint, tooth, type_keys, words_so_far,
 }
 import ./rules/attempts { Attempt }
 import ./rules/helpers { bite_with, jaw_of }
@@ -15,6 +15,37 @@ import ./rules/waters { MealName, Waters }
 import ./rules/words { everyday_words }
 
 with test_tabs
+
+test "a stuck jaw is announced with the bite that causes it, and there's a way back" {
+  tab = open_game()
+  eat(tab, "war aye")
+  expect status(tab)[0] == "Bite the boot with 4 letters"
+  eat(tab, "dale")
+  expect status(tab) == ["Stuck jaw!", "The front teeth spell no 4-letter word for the tuna."]
+  expect columns(tab) == ["D 2, then R 2", "D 3", "L 1, then E 3", "Gap", "Gap", "E 2, then D 1"]
+  expect tab.is_disabled("Hint")
+
+  // AYE was already the mistake, so taking back DALE alone wouldn't help.
+  tab.click("Go back 2 bites")
+  expect status(tab)[0] == "Bite the cod with 3 letters"
+  expect columns(tab)[4] == "Y 1"
+}
+
+test "typing on a stuck jaw doesn't hide the announcement or the way back" {
+  tab = open_game()
+  eat(tab, "war aye dale")
+  type_keys(tab, "led")
+  expect status(tab) == ["Stuck jaw!", "The front teeth spell no 4-letter word for the tuna."]
+  expect tab.is_visible("Go back 2 bites")
+}
+
+test "a double click on Bite doesn't also take back the bite that got stuck" {
+  tab = open_game()
+  eat(tab, "war aye")
+  type_keys(tab, "dale")
+  tab.double_click("Bite DALE")
+  expect status(tab)[0] == "Stuck jaw!"
+}
 
 // A careless game of these waters' first meal, which got stuck after this many bites.
 fn stuck_game(waters: Waters, bite_count: Int) -> Play {

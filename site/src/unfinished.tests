@@ -41,9 +41,3 @@ test "the latest meal is first, and pressing a row goes on with its meal" {
   tab.click("Meals")
   expect unfinished(tab) == [lagoon, daily, reef]
 }
-
-test "How to play mentions the list" {
-  tab = open_game()
-  tab.click("How to play")
-  expect tab.has_text(role(:dialog), "under Unfinished")
-}

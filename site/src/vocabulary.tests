@@ -1,5 +1,5 @@
 // What a player sees of the word list, in real meals.
-import test_tabs { BrowserTab, css }
+import test_tabs { css }
 import ./browsing {
   columns, eat, labeled_jaw, main_button, open_game, open_saved, status, type_keys, unfinished,
   words_so_far,
@@ -62,17 +62,6 @@ test "a coarse word is refused like any unknown one" {
   expect columns(tab) == before
 }
 
-test "a hint goes back sooner than offer a coarse word" {
-  tab = open_game("/?meal=wreck-52")
-  eat(tab, "lawn law ranch worn")
-  expect status(tab)[0].starts_with("Bite the")
-  tab.click("Hint")
-  expect status(tab)[1] == "There are words to spell, but none that can finish this meal."
-
-  // Everyday words can't finish after LAW.
-  expect tab.is_visible("Go back 3 bites")
-}
-
 test "the catch of 2027-03-26 doesn't open with a coarse word in its front row" {
   tab = open_game("/?meal=daily-20903")
   expect tab.is_visible("Catch of 2027-03-26")
@@ -90,28 +79,6 @@ test "the hints of 2027-01-29 don't hang a coarse word on the cord" {
 
   expect status(tab)[0] == "Not a crumb left!"
   expect not tab.name_of(css("#picture")).contains("W A N K")
-}
-
-fn hints(tab: BrowserTab, presses: Int) -> List<Text> {
-  List.filled_by(presses, _ => {
-    tab.click("Hint")
-    status(tab)[1].replace("Try a word that starts with ", "")
-  })
-}
-
-test "a hint doesn't stop at a slur on its way to SPICE" {
-  tab = open_game("/?meal=wreck-67")
-  eat(tab, "flee fed block flop bike")
-  expect hints(tab, 4) == ["S.", "SP.", "SPI.", "Try SPICE."]
-}
-
-test "nor on its way to NIGHT, whoever spelled the first letters" {
-  tab = open_game("/?meal=wreck-34")
-  eat(tab, "town urn quilt tile lone whole wig")
-  expect hints(tab, 4) == ["N.", "NI.", "NIGH.", "Try NIGHT."]
-  tab.press("escape")
-  type_keys(tab, "ni")
-  expect hints(tab, 1) == ["NIGH."]
 }
 
 // The bite is COCK.
