@@ -97,3 +97,16 @@ pub fn clear(tab: BrowserTab, title: Str) {
   tab.click("Clear {title}")
   tab.click("Clear")
 }
+
+pub fn open_phone(address: Str, width: Int, height: Int) -> BrowserTab {
+  tab = open_game(address)
+  tab.set_reduced_motion(true)
+  tab.resize(width, height)
+  tab
+}
+
+pub fn is_within(tab: BrowserTab, target: Str, width: F64, height: F64) -> Bool {
+  tab.bounding_boxes(target).all(box => {
+    0.0 <= box.x and box.x + box.width <= width and 0.0 <= box.y and box.y + box.height <= height
+  })
+}

@@ -1,7 +1,7 @@
 // What clearing a meal forgets, and what it leaves alone.
 import test_tabs { BrowserTab, css, role }
 import ./browsing {
-  clear, eat, hint_pearl, labeled_jaw, open_game, status, tried, type_keys, unfinished,
+  clear, eat, hint_pearl, labeled_jaw, open_game, open_phone, status, tried, type_keys, unfinished,
   words_so_far,
 }
 
@@ -158,4 +158,15 @@ test "a necklace that couldn't be saved at first is saved when a meal is cleared
   tab.visit("/?meal=reef-1")
   tab.click("Necklaces")
   expect tab.is_visible("Lagoon 1, 3 pearls: W D E E R L D Y")
+}
+
+test "a double tap on Clear or Keep doesn't also choose the meal that was under it" {
+  tab = open_phone("/?meal=lagoon-3", 360, 640)
+  eat(tab, "yet")
+  for button in ["Meals", "Clear Lagoon 3"] { tab.click(button) }
+  answer = each("Clear", "Keep")
+  pressed = tab.bounding_box(answer)
+  expect tab.bounding_boxes(css(".waters button")).any(box => box.overlaps(pressed))
+  tab.double_click(answer)
+  expect tab.is_visible("Where to eat?") and tab.address() == "/?meal=lagoon-3"
 }

@@ -1,8 +1,8 @@
-// Moves back and forth along the trail.
-import test_tabs { css }
+// Undo, Redo, the words so far and Tried here.
+import test_tabs { css, role }
 import ./browsing {
-  eat, hint_pearl, labeled_jaw, open_game, open_saved, return_to_before, status, tooth, tried,
-  type_keys, words_so_far,
+  eat, hint_pearl, is_within, labeled_jaw, open_game, open_phone, open_saved, return_to_before,
+  status, tooth, tried, type_keys, words_so_far,
 }
 
 with test_tabs
@@ -98,4 +98,64 @@ test "one word with different teeth is two bites, and each is listed once" {
   expect tried(tab) == ["HEM teeth 2 4 5", "HEM teeth 2 6 5"]
   tab.click("Redo")
   expect labeled_jaw(tab) == with_fourth and with_fourth != with_sixth
+}
+
+const openings = """
+  DEFT DELI DIET EDIT FELT FILE FLED FLIT IDLE JILT LEFT LIED LIEF LIFE LIFT LITE TIDE TIED TILE
+  """
+
+test "on a phone, 19 tried bites and ten words so far are one tap away, and the teeth stay put" {
+  set_time_limit(300s)
+  tab = open_phone("/?meal=abyss-1", 360, 640)
+  teeth = tab.bounding_boxes(css(".tooth"))
+  expect teeth.all(box => box.width >= 32.0)
+  for word in openings.words() {
+    eat(tab, word.lower_ascii())
+    tab.click("Undo")
+  }
+
+  for word in openings.words() {
+    tab.click("Trail")
+    expect tab.texts(css("dialog .tried button")).reversed().join(" ") == openings
+    expect is_within(tab, css("dialog button"), 360.0, 640.0)
+    expect not tab.overflows_horizontally(css("html"))
+    tab.click(css("dialog .tried button", text: word))
+    expect tab.count(role(:dialog)) == 0 and tab.is_visible("Bite {word}")
+    expect tab.bounding_boxes(css(".tooth")) == teeth
+  }
+
+  tab.press("escape")
+  route = "LIFT FIELD LIT JUDGE DEBT WAGON GAIN KID ADMIT UNLOCK"
+  for word in route.words() {
+    eat(tab, word.lower_ascii())
+    expect tab.bounding_boxes(css(".tooth")) == teeth
+  }
+
+  tab.click("Trail")
+  expect tab.texts(css("dialog .eaten button")).join(" ") == route
+  expect is_within(tab, css("dialog button"), 360.0, 640.0)
+  expect not tab.overflows_horizontally(css("html"))
+  tab.click(css("dialog .eaten button", text: "UNLOCK"))
+  expect tab.count(role(:dialog)) == 0 and status(tab)[0] == "Bite the shrimp with 6 letters"
+}
+
+test "Enter bites with a word that was pressed in the Trail sheet" {
+  tab = open_phone("/", 360, 640)
+  eat(tab, "led")
+  tab.click("Undo")
+  tab.click("Trail")
+  tab.click(css("dialog .tried button"))
+  tab.press("enter")
+  expect tab.count(role(:dialog)) == 0 and status(tab)[0] == "Bite the cod with 3 letters"
+}
+
+test "a double tap in the Trail sheet doesn't also press the button that was under it" {
+  tab = open_phone("/", 360, 640)
+  eat(tab, "led")
+  tab.click("Undo")
+  tab.click("Trail")
+  expect tab.bounding_box(css("dialog .tried button"))
+    .overlaps(tab.bounding_box(css(".moves .primary")))
+  tab.double_click(css("dialog .tried button"))
+  expect tab.is_visible("Bite LED")
 }

@@ -1,11 +1,14 @@
-import test_tabs { BrowserTab, role }
-import ./browsing { eat, open_game, type_keys, unfinished, words_so_far }
+// Which meals are listed under Unfinished, and in what order.
+import test_tabs { BrowserTab, css, role }
+import ./browsing {
+  clear, eat, is_within, open_game, open_phone, type_keys, unfinished, words_so_far,
+}
 
 with test_tabs
 
 fn has_heading(tab: BrowserTab) -> Bool { tab.count(role(:heading, "Unfinished")) == 1 }
 
-test "there's no heading until a bite is made" {
+test "Meals has no Unfinished heading until a bite is made" {
   tab = open_game()
   tab.click("Meals")
   expect not has_heading(tab)
@@ -40,4 +43,30 @@ test "the latest meal is first, and pressing a row goes on with its meal" {
   expect words_so_far(tab) == "YET SAY" and tab.address() == "/?meal=lagoon-3"
   tab.click("Meals")
   expect unfinished(tab) == [lagoon, daily, reef]
+}
+
+test "on a phone, all ten rows can be reached, and an older meal moves up when there's room" {
+  set_time_limit(300s)
+  tab = open_phone("/", 360, 640)
+  for at, word in "wed now yak tax van kid ivy saw far yak dew".words().list() {
+    tab.visit("/?meal=lagoon-{at + 1}")
+    eat(tab, word)
+  }
+
+  tab.click("Meals")
+  expect unfinished(tab) == [11, 10, 9, 8, 7, 6, 5, 4, 3, 2].map(n => "Lagoon {n} 1 of 4 snacks")
+  for row in 1..=10 {
+    tab.click("Clear Lagoon {12 - row}")
+    expect tab.is_visible("Clear Lagoon {12 - row}?")
+    tab.click("Keep")
+    expect is_within(tab, css(".unfinished li:nth-child({row}) button"), 360.0, 640.0)
+    expect not tab.overflows_horizontally(css("html"))
+    expect not tab.overflows_horizontally(role(:dialog, "Meals"))
+  }
+
+  clear(tab, "Lagoon 5")
+  expect unfinished(tab) == [11, 10, 9, 8, 7, 6, 4, 3, 2, 1].map(n => "Lagoon {n} 1 of 4 snacks")
+  tab.click("Lagoon 1 1 of 4 snacks")
+  tab.click("Trail")
+  expect tab.texts(css("dialog .eaten button")) == ["WED"]
 }
