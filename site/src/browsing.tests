@@ -110,3 +110,8 @@ pub fn is_within(tab: BrowserTab, target: Str, width: F64, height: F64) -> Bool 
     0.0 <= box.x and box.x + box.width <= width and 0.0 <= box.y and box.y + box.height <= height
   })
 }
+
+// The words so far, and whether a hint has been taken.
+pub fn progress(tab: BrowserTab) -> (Text, Bool) {
+  (words_so_far(tab), hint_pearl(tab) == "Missed")
+}

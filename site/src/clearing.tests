@@ -145,21 +145,6 @@ test "keys don't reach the jaw behind Meals, once the row that had the focus has
   expect tab.count(role(:dialog)) == 0 and tab.is_disabled("Bite")
 }
 
-test "a necklace that couldn't be saved at first is saved when a meal is cleared" {
-  set_time_limit(120s)
-  tab = open_reef_after_lagoon()
-  tab.visit("/?meal=lagoon-1")
-  eat(tab, "led dew deer")
-  tab.set_storage_full(true)
-  eat(tab, "lady")
-  tab.set_storage_full(false)
-  tab.click("Meals")
-  clear(tab, "Reef 1")
-  tab.visit("/?meal=reef-1")
-  tab.click("Necklaces")
-  expect tab.is_visible("Lagoon 1, 3 pearls: W D E E R L D Y")
-}
-
 test "a double tap on Clear or Keep doesn't also choose the meal that was under it" {
   tab = open_phone("/?meal=lagoon-3", 360, 640)
   eat(tab, "yet")

@@ -1,14 +1,157 @@
-// Plays in three tabs while the storage fills and empties, and compares them with a plain model.
+// What becomes of play that the browser refuses to save.
 import json
 import random
 import test_tabs { BrowserTab, css }
-import ./browsing { clear, eat, hint_pearl, open_game, take_hint, unfinished, words_so_far }
+import ./browsing {
+  clear, eat, hint_pearl, open_game, open_saved, progress, status, take_hint, unfinished,
+  words_so_far,
+}
 import ./rules/attempts { Attempts }
 import ./rules/souvenir { Collection }
 import ./rules/waters { MealName }
 
 with test_tabs
 
+test "the game goes on when storage is full" {
+  tab = open_game()
+  tab.set_storage_full(true)
+  eat(tab, "lad lad draw reed")
+  tab.click("See your necklace")
+  expect tab.is_visible("A necklace of 6 teeth") and tab.is_visible("Play Lagoon 2")
+}
+
+test "bites that couldn't be saved outlast another tab's save" {
+  set_time_limit(120s)
+  (tab, other) = (open_game(), open_game("/?meal=lagoon-2"))
+  eat(tab, "lad")
+  tab.set_storage_full(true)
+  eat(tab, "war")
+  tab.set_storage_full(false)
+  eat(other, "now")
+  expect progress(tab) == ("LAD WAR", false)
+}
+
+fn necklaces_after_reload(tab: BrowserTab) -> List<Text> {
+  tab.reload()
+  tab.click("Necklaces")
+  List.filled_by(
+    tab.count(css(".gallery button")),
+    at => tab.name_of(css(".gallery button:nth-child({at + 1})")),
+  )
+}
+
+test "a necklace that couldn't be saved at first is saved with the next meal" {
+  set_time_limit(120s)
+  tab = open_game()
+  eat(tab, "lad lad draw")
+  tab.set_storage_full(true)
+  eat(tab, "reed")
+  tab.set_storage_full(false)
+  tab.click("See your necklace")
+  tab.click("Play Lagoon 2")
+  expect necklaces_after_reload(tab) == ["Lagoon 1, 3 pearls: L D R A W E"]
+}
+
+test "a necklace that couldn't be saved at first is saved when a meal is cleared" {
+  set_time_limit(120s)
+  tab = open_game("/?meal=lagoon-3")
+  eat(tab, "yet")
+  tab.visit("/?meal=reef-1")
+  eat(tab, "hem")
+  tab.visit("/?meal=lagoon-1")
+  eat(tab, "led dew deer")
+  tab.set_storage_full(true)
+  eat(tab, "lady")
+  tab.set_storage_full(false)
+  tab.click("Meals")
+  clear(tab, "Reef 1")
+  tab.visit("/?meal=reef-1")
+  tab.click("Necklaces")
+  expect tab.is_visible("Lagoon 1, 3 pearls: W D E E R L D Y")
+}
+
+test "whatever is saved after storage was full, the best necklace is saved too" {
+  set_time_limit(120s)
+  tab = open_game()
+  eat(tab, "lad lad")
+  if each(false, true) {
+    // The meal has a plainer necklace already.
+    eat(tab, "dare reed")
+    for _ in 0..2 { tab.click("Undo") }
+  }
+
+  tab.set_storage_full(true)
+  eat(tab, "draw reed")
+  tab.set_storage_full(false)
+  for button in each<List<Text>>(
+    ["Undo"],
+    ["Meals", "Reef 1"],
+    ["See your necklace", "Play this again"],
+  ) {
+    tab.click(button)
+  }
+
+  expect necklaces_after_reload(tab) == ["Lagoon 1, 3 pearls: L D R A W E"]
+}
+
+test "however a finished meal is opened, its necklace is in the collection" {
+  set_time_limit(120s)
+  bites = `[[2,1,0],[2,1,0],[0,4,1,3],[0,2,3,1]]`
+  attempt = `{"name":{"waters":"lagoon","number":1},"bites":` + bites + `,"is_hinted":false}`
+  address = each("/", "/?meal=lagoon-1", "/?meal=reef-1")
+  tab = open_saved(attempt, address: address)
+  if address == "/?meal=reef-1" {
+    tab.click("Meals")
+    tab.click("Lagoon 1")
+  }
+
+  tab.click("See your necklace")
+  tab.click("Play Lagoon 2")
+  expect necklaces_after_reload(tab) == ["Lagoon 1, 3 pearls: L D R A W E"]
+}
+
+test "after a refused necklace and another tab's, the next save keeps both and all that follows" {
+  set_time_limit(120s)
+  tab = open_game("/?meal=lagoon-1")
+  eat(tab, "led dew deer")
+  tab.set_storage_full(true)
+  eat(tab, "lady")
+  expect tab.is_visible("Your changes couldn't be saved on this device.")
+  tab.set_storage_full(false)
+  eat(open_game("/?meal=lagoon-3"), "yak key task east")
+  tab.click("See your necklace")
+  tab.click("Play Lagoon 2")
+  eat(tab, "now ton worn iron")
+  expect necklaces_after_reload(tab).sorted() == [
+    "Lagoon 1, 3 pearls: W D E E R L D Y",
+    "Lagoon 2, 3 pearls: T W O N I R O N",
+    "Lagoon 3, 3 pearls: Y K E A S T",
+  ]
+
+  for number in 1..=3 {
+    tab.visit("/?meal=lagoon-{number}")
+    expect status(tab)[0] == "Not a crumb left!"
+  }
+}
+
+test "after a refused bite and another tab's, the next save keeps both" {
+  set_time_limit(120s)
+  tab = open_game("/?meal=lagoon-1")
+  tab.set_storage_full(true)
+  eat(tab, "led")
+  tab.set_storage_full(false)
+  other = open_game("/?meal=reef-1")
+  eat(other, "hem")
+  other.close()
+  eat(tab, "dew deer")
+  tab.reload()
+  expect progress(tab) == ("LED DEW DEER", false)
+  tab.visit("/?meal=reef-1")
+  expect progress(tab) == ("HEM", false)
+}
+
+// The rest of this file plays in three tabs while the storage fills and empties, and compares them
+// with a plain model.
 const routes: List<List<Text>> = [["LED", "DEW", "DEER", "LADY"], ["NOW", "TON", "WORN", "IRON"]]
 
 fn name_of(meal: Int) -> MealName { MealName { waters: :lagoon, number: meal + 1 } }

@@ -1,222 +1,115 @@
-// Looks for ways to lose bites, the mark of a hint, or a necklace.
-import random
-import test_tabs { BrowserTab, css }
+// What comes back after a reload, and how saves from older versions open. Two tabs are tested in
+// tabs.tests, and refused saves in full_storage.tests.
+import test_tabs
 import ./browsing {
-  eat, hint_pearl, open_game, open_saved, status, take_hint, type_keys, words_so_far,
+  columns, eat, hint_pearl, labeled_jaw, main_button, open_game, open_saved, status, take_hint,
+  tried, type_keys, unfinished, words_so_far,
 }
 
 with test_tabs
 
-// The words so far, and whether a hint has been taken.
-fn progress(tab: BrowserTab) -> (Text, Bool) { (words_so_far(tab), hint_pearl(tab) == "Missed") }
-
-test "a meal's necklace leads back to a second attempt that's under way" {
-  set_time_limit(120s)
+test "a reload keeps the bites, the hint and a stuck jaw's way back" {
   tab = open_game()
-  eat(tab, "lad lad dare reed")
-  tab.click("See your necklace")
-  tab.click("Play this again")
   take_hint(tab)
-  eat(tab, "lad war")
-  tab.click("Meals")
-  tab.click("Reef 1")
+  eat(tab, "war aye dale")
+  tab.reload()
+  expect status(tab)[0] == "Stuck jaw!" and tab.is_visible("Go back 2 bites")
+  expect hint_pearl(tab) == "Missed"
+  tab.click("Undo")
+  tab.reload()
+  expect words_so_far(tab) == "WAR AYE"
+}
+
+test "the sound stays off once it's turned off" {
+  tab = open_game()
+  tab.click("Sound is on")
+  tab.reload()
+  expect tab.is_visible("Sound is off")
+}
+
+test "a broken link or broken storage opens the first meal" {
+  tab = open_game("/?meal={each("reef-0", "pond-1", "reef", "reef-99999999999999999999")}")
+  expect tab.is_visible("Lagoon 1")
+  tab.store(:local, "attempts", "[1, 2")
+  tab.store(:local, "necklaces", "7")
+  tab.reload()
+  expect tab.is_visible("Lagoon 1")
+}
+
+test "what the first version saved still opens" {
+  attempt = `{"name":{"waters":"abyss","number":1},"bites":[[0,4,6,3]],"is_hinted":true}`
+  souvenir = `{"name":{"waters":"lagoon","number":1},"necklace":[76,68,65,82],`
+    + `"words":["LAD","LAD","DARE","REED"],"has_all_gold":false,"is_unaided":true}`
+  tab = open_saved(attempt, souvenir: souvenir)
+  expect tab.is_visible("Abyss 1") and words_so_far(tab) == "TIDE"
+  expect hint_pearl(tab) == "Missed"
   tab.click("Necklaces")
-  tab.click("Lagoon 1, 2 pearls: L D A R")
-  tab.click("Go on with this meal")
-  expect progress(tab) == ("LAD WAR", true)
+  expect tab.is_visible("Lagoon 1, 2 pearls: L D A R")
 }
 
-test "a tab that was left open doesn't wipe the bites and the hint of another" {
-  set_time_limit(120s)
-  (left_open, played) = (open_game(), open_game())
-  take_hint(played)
-  eat(played, "lad lad")
-  take_hint(left_open)
-  played.reload()
-  expect progress(played) == ("LAD LAD", true)
-}
-
-const plain_route: List<Text> = ["LAD", "LAD", "DARE", "REED"]
-
-type Step = bite | undo | hint | reload | leave_and_return | play_again
-
-test "whichever tab takes each step, both show the meal as one tab would" {
-  set_time_limit(180s)
-  var rng = random.new(each(1..=2)), eaten = 0, is_hinted = false, taken = Set<Step>()
-  tabs = [open_game("/?meal=lagoon-1"), open_game("/?meal=lagoon-1")]
-  while taken.size < Step.all.size {
-    tab = tabs[rng.below(2)]
-    step: Step = if rng.chance(0.4) { :bite } else { Step.all[rng.below(Step.all.size)] }
-    is_finished = eaten == plain_route.size
-    match step {
-      :bite if not is_finished => {
-        eat(tab, plain_route[eaten])
-        eaten += 1
-        if eaten == plain_route.size {
-          tab.click("See your necklace")
-          tab.click("Close")
-        }
-      }
-      :undo if eaten > 0 => {
-        tab.click("Undo")
-        eaten -= 1
-      }
-      :hint if not is_finished => {
-        take_hint(tab)
-        is_hinted = true
-      }
-      :reload => tab.reload()
-      :leave_and_return => {
-        tab.visit("/?meal=reef-1")
-        take_hint(tab)
-        tab.back()
-      }
-      :play_again if is_finished => {
-        tab.click("See your necklace")
-        tab.click("Play this again")
-        (eaten, is_hinted) = (0, false)
-      }
-      else => continue
-    }
-
-    taken.add(step)
-    for shown in tabs {
-      expect progress(shown) == (plain_route[..eaten].join(" "), is_hinted)
-    }
-  }
-}
-
-test "a move in another meal leaves a tab's word and its dialog alone" {
-  set_time_limit(120s)
-  (spelling, other) = (open_game(), open_game("/?meal=lagoon-2"))
-  eat(spelling, "lad")
-  type_keys(spelling, "wa")
-  spelling.click("How to play")
-  eat(other, "now")
-  spelling.click("Close")
-  expect progress(spelling) == ("LAD", false) and spelling.is_visible("Bite WA")
-}
-
-test "a move in another meal leaves a tab alone, even if the rules refuse some of its saved bites" {
-  set_time_limit(120s)
-  bites = each("[[2,1,0]]", "[[2,1,0],[0,2,3]]", "[[2,1,0],[9,9,9],[2,1,0]]")
-  attempt = `{"name":{"waters":"lagoon","number":1},"bites":` + bites + `,"is_hinted":true}`
+test "a game that was saved before the trail can be undone and redone" {
+  attempt = `{"name":{"waters":"lagoon","number":1},"bites":[[4,1,3],[2,3,0]],"is_hinted":true}`
   tab = open_saved(attempt)
-  type_keys(tab, "wa")
-  tab.click("How to play")
+  expect words_so_far(tab) == "RAW LED" and labeled_jaw(tab) == "D2R2 A2D3 L1E3 - Y1 E3D1"
+  for word in ["LED", "RAW"] {
+    tab.click("Undo")
+    expect tried(tab) == [word]
+  }
+
+  for _ in 0..2 { tab.click("Redo") }
+  expect words_so_far(tab) == "RAW LED" and labeled_jaw(tab) == "D2R2 A2D3 L1E3 - Y1 E3D1"
+  expect hint_pearl(tab) == "Missed"
+}
+
+// The bite is COCK.
+const coarse_abyss = `{"name":{"waters":"abyss","number":28},"bites":[[0,1,4,6]],"is_hinted":false}`
+
+test "a meal that was saved with a coarse first bite opens with no bites" {
+  tab = open_saved(coarse_abyss)
+  expect tab.is_visible("Abyss 28") and tab.is_disabled("Undo")
+  expect columns(tab)[0].starts_with("C 2,")
+}
+
+test "a meal that opened before a coarse bite keeps its word when another tab saves" {
+  set_time_limit(120s)
+  tab = open_saved(coarse_abyss)
+  type_keys(tab, "loc")
   eat(open_game("/?meal=lagoon-2"), "now")
+  expect main_button(tab) == "Bite LOC"
+}
+
+test "a meal that was finished with a coarse word opens before it, and keeps its necklace" {
+  name = `{"waters":"wreck","number":52}`
+  bites = "[[6,4,3,2],[6,4,3],[6,4,2,5,1],[3,4,6,2],[3,4,5,0],[3,1,4,5,0],[2,5,1],[0,1,2,5,6]]"
+  souvenir = `{"name":`
+    + name
+    + `,"necklace":[76,65,87,78,67,72,79,67,75,84,87,82],`
+    + `"words":["LAWN","LAW","RANCH","WORN","COCK","CHOCK","WET","POWER"],`
+    + `"has_all_gold":true,"is_unaided":true}`
+  attempt = `{"name":` + name + `,"bites":` + bites + `,"is_hinted":false}`
+  tab = open_saved(attempt, souvenir: souvenir)
+  expect words_so_far(tab) == "LAWN LAW RANCH WORN"
+  tab.click("Meals")
+  expect unfinished(tab) == ["Wreck 52 4 of 8 snacks"]
   tab.click("Close")
-  expect progress(tab) == ("LAD", true) and tab.is_visible("Bite WA")
-}
-
-test "bites that couldn't be saved outlast another tab's save" {
-  set_time_limit(120s)
-  (tab, other) = (open_game(), open_game("/?meal=lagoon-2"))
-  eat(tab, "lad")
-  tab.set_storage_full(true)
-  eat(tab, "war")
-  tab.set_storage_full(false)
-  eat(other, "now")
-  expect progress(tab) == ("LAD WAR", false)
-}
-
-fn necklaces_after_reload(tab: BrowserTab) -> List<Text> {
-  tab.reload()
+  tab.click("Undo")
   tab.click("Necklaces")
-  List.filled_by(
-    tab.count(css(".gallery button")),
-    at => tab.name_of(css(".gallery button:nth-child({at + 1})")),
-  )
+  expect tab.is_visible("Wreck 52, 3 pearls: L A W N C H O C K T W R")
+  expect tab.stored(:local, "necklaces") == `{"souvenirs":[` + souvenir + "]}"
 }
 
-test "a necklace that couldn't be saved at first is saved with the next meal" {
-  set_time_limit(120s)
-  tab = open_game()
-  eat(tab, "lad lad draw")
-  tab.set_storage_full(true)
-  eat(tab, "reed")
-  tab.set_storage_full(false)
-  tab.click("See your necklace")
-  tab.click("Play Lagoon 2")
-  expect necklaces_after_reload(tab) == ["Lagoon 1, 3 pearls: L D R A W E"]
-}
-
-test "whatever is saved after storage was full, the best necklace is saved too" {
-  set_time_limit(120s)
-  tab = open_game()
-  eat(tab, "lad lad")
-  if each(false, true) {
-    // The meal has a plainer necklace already.
-    eat(tab, "dare reed")
-    for _ in 0..2 { tab.click("Undo") }
-  }
-
-  tab.set_storage_full(true)
-  eat(tab, "draw reed")
-  tab.set_storage_full(false)
-  for button in each<List<Text>>(
-    ["Undo"],
-    ["Meals", "Reef 1"],
-    ["See your necklace", "Play this again"],
-  ) {
-    tab.click(button)
-  }
-
-  expect necklaces_after_reload(tab) == ["Lagoon 1, 3 pearls: L D R A W E"]
-}
-
-test "however a finished meal is opened, its necklace is in the collection" {
-  set_time_limit(120s)
-  bites = `[[2,1,0],[2,1,0],[0,4,1,3],[0,2,3,1]]`
-  attempt = `{"name":{"waters":"lagoon","number":1},"bites":` + bites + `,"is_hinted":false}`
-  address = each("/", "/?meal=lagoon-1", "/?meal=reef-1")
-  tab = open_saved(attempt, address: address)
-  if address == "/?meal=reef-1" {
-    tab.click("Meals")
-    tab.click("Lagoon 1")
-  }
-
-  tab.click("See your necklace")
-  tab.click("Play Lagoon 2")
-  expect necklaces_after_reload(tab) == ["Lagoon 1, 3 pearls: L D R A W E"]
-}
-
-test "after a refused necklace and another tab's, the next save keeps both and all that follows" {
-  set_time_limit(120s)
-  tab = open_game("/?meal=lagoon-1")
-  eat(tab, "led dew deer")
-  tab.set_storage_full(true)
-  eat(tab, "lady")
-  expect tab.is_visible("Your changes couldn't be saved on this device.")
-  tab.set_storage_full(false)
-  eat(open_game("/?meal=lagoon-3"), "yak key task east")
-  tab.click("See your necklace")
-  tab.click("Play Lagoon 2")
-  eat(tab, "now ton worn iron")
-  expect necklaces_after_reload(tab).sorted() == [
-    "Lagoon 1, 3 pearls: W D E E R L D Y",
-    "Lagoon 2, 3 pearls: T W O N I R O N",
-    "Lagoon 3, 3 pearls: Y K E A S T",
-  ]
-
-  for number in 1..=3 {
-    tab.visit("/?meal=lagoon-{number}")
-    expect status(tab)[0] == "Not a crumb left!"
-  }
-}
-
-test "after a refused bite and another tab's, the next save keeps both" {
-  set_time_limit(120s)
-  tab = open_game("/?meal=lagoon-1")
-  tab.set_storage_full(true)
-  eat(tab, "led")
-  tab.set_storage_full(false)
-  other = open_game("/?meal=reef-1")
-  eat(other, "hem")
-  other.close()
-  eat(tab, "dew deer")
-  tab.reload()
-  expect progress(tab) == ("LED DEW DEER", false)
-  tab.visit("/?meal=reef-1")
-  expect progress(tab) == ("HEM", false)
+test "a meal that's dealt differently now keeps its necklace, and the bites that still fit" {
+  name = `{"waters":"reef","number":16}`
+  bites = "[[4,2,5],[0,2,1,5],[0,4,2,1],[3,1,6],[5,4,3,0],[6,0,1,3,5]]"
+  souvenir = `{"name":`
+    + name
+    + `,"necklace":[83,87,65,78,75,71,65,78,73,69],`
+    + `"words":["WAG","SANG","SWAN","INK","GAIN","UNTIE"],"has_all_gold":true,"is_unaided":true}`
+  attempt = `{"name":` + name + `,"bites":` + bites + `,"is_hinted":false}`
+  tab = open_saved(attempt, souvenir: souvenir)
+  expect tab.is_visible("Reef 16") and tab.is_disabled("Undo")
+  tab.click("Hint")
+  tab.click("Necklaces")
+  expect tab.is_visible("Reef 16, 3 pearls: S W A N K G A N I E")
+  expect tab.stored(:local, "necklaces") == `{"souvenirs":[` + souvenir + "]}"
 }

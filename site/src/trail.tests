@@ -1,8 +1,8 @@
 // Undo, Redo, the words so far and Tried here.
 import test_tabs { css, role }
 import ./browsing {
-  eat, hint_pearl, is_within, labeled_jaw, open_game, open_phone, open_saved, return_to_before,
-  status, tooth, tried, type_keys, words_so_far,
+  eat, is_within, labeled_jaw, open_game, open_phone, return_to_before, status, tooth, tried,
+  type_keys, words_so_far,
 }
 
 with test_tabs
@@ -17,32 +17,6 @@ test "Redo drops a half-spelled word, and is a bite like any other" {
   expect words_so_far(tab) == "LAD LAD DRAW" and tab.is_disabled("Bite")
   tab.click("Redo")
   expect status(tab)[0] == "Not a crumb left!" and tab.is_disabled("Redo")
-}
-
-test "a game that was saved before the trail can be undone and redone" {
-  attempt = `{"name":{"waters":"lagoon","number":1},"bites":[[4,1,3],[2,3,0]],"is_hinted":true}`
-  tab = open_saved(attempt)
-  expect words_so_far(tab) == "RAW LED" and labeled_jaw(tab) == "D2R2 A2D3 L1E3 - Y1 E3D1"
-  for word in ["LED", "RAW"] {
-    tab.click("Undo")
-    expect tried(tab) == [word]
-  }
-
-  for _ in 0..2 { tab.click("Redo") }
-  expect words_so_far(tab) == "RAW LED" and labeled_jaw(tab) == "D2R2 A2D3 L1E3 - Y1 E3D1"
-  expect hint_pearl(tab) == "Missed"
-}
-
-test "a necklace leads back to an attempt that has only a trail, and doesn't call it a new one" {
-  set_time_limit(120s)
-  tab = open_game()
-  eat(tab, "lad lad dare reed")
-  for _ in 0..4 { tab.click("Undo") }
-  tab.click("Necklaces")
-  tab.click("Lagoon 1, 2 pearls: L D A R")
-  tab.click("Go on with this meal")
-  tab.click("Redo")
-  expect words_so_far(tab) == "LAD"
 }
 
 test "the trail leads back and forth, and only the bites that stand make the necklace" {

@@ -1,9 +1,6 @@
 // What a player sees of the word list, in real meals.
 import test_tabs { css }
-import ./browsing {
-  columns, eat, labeled_jaw, main_button, open_game, open_saved, status, type_keys, unfinished,
-  words_so_far,
-}
+import ./browsing { columns, eat, labeled_jaw, open_game, status, type_keys, words_so_far }
 
 with test_tabs
 
@@ -79,57 +76,4 @@ test "the hints of 2027-01-29 don't hang a coarse word on the cord" {
 
   expect status(tab)[0] == "Not a crumb left!"
   expect not tab.name_of(css("#picture")).contains("W A N K")
-}
-
-// The bite is COCK.
-const coarse_abyss = `{"name":{"waters":"abyss","number":28},"bites":[[0,1,4,6]],"is_hinted":false}`
-
-test "a meal that was saved with a coarse first bite opens with no bites" {
-  tab = open_saved(coarse_abyss)
-  expect tab.is_visible("Abyss 28") and tab.is_disabled("Undo")
-  expect columns(tab)[0].starts_with("C 2,")
-}
-
-test "a meal that was finished with a coarse word opens before it, and keeps its necklace" {
-  name = `{"waters":"wreck","number":52}`
-  bites = "[[6,4,3,2],[6,4,3],[6,4,2,5,1],[3,4,6,2],[3,4,5,0],[3,1,4,5,0],[2,5,1],[0,1,2,5,6]]"
-  souvenir = `{"name":`
-    + name
-    + `,"necklace":[76,65,87,78,67,72,79,67,75,84,87,82],`
-    + `"words":["LAWN","LAW","RANCH","WORN","COCK","CHOCK","WET","POWER"],`
-    + `"has_all_gold":true,"is_unaided":true}`
-  attempt = `{"name":` + name + `,"bites":` + bites + `,"is_hinted":false}`
-  tab = open_saved(attempt, souvenir: souvenir)
-  expect words_so_far(tab) == "LAWN LAW RANCH WORN"
-  tab.click("Meals")
-  expect unfinished(tab) == ["Wreck 52 4 of 8 snacks"]
-  tab.click("Close")
-  tab.click("Undo")
-  tab.click("Necklaces")
-  expect tab.is_visible("Wreck 52, 3 pearls: L A W N C H O C K T W R")
-  expect tab.stored(:local, "necklaces") == `{"souvenirs":[` + souvenir + "]}"
-}
-
-test "a meal that opened before a coarse bite keeps its word when another tab saves" {
-  set_time_limit(120s)
-  tab = open_saved(coarse_abyss)
-  type_keys(tab, "loc")
-  eat(open_game("/?meal=lagoon-2"), "now")
-  expect main_button(tab) == "Bite LOC"
-}
-
-test "a meal that's dealt differently now keeps its necklace, and the bites that still fit" {
-  name = `{"waters":"reef","number":16}`
-  bites = "[[4,2,5],[0,2,1,5],[0,4,2,1],[3,1,6],[5,4,3,0],[6,0,1,3,5]]"
-  souvenir = `{"name":`
-    + name
-    + `,"necklace":[83,87,65,78,75,71,65,78,73,69],`
-    + `"words":["WAG","SANG","SWAN","INK","GAIN","UNTIE"],"has_all_gold":true,"is_unaided":true}`
-  attempt = `{"name":` + name + `,"bites":` + bites + `,"is_hinted":false}`
-  tab = open_saved(attempt, souvenir: souvenir)
-  expect tab.is_visible("Reef 16") and tab.is_disabled("Undo")
-  tab.click("Hint")
-  tab.click("Necklaces")
-  expect tab.is_visible("Reef 16, 3 pearls: S W A N K G A N I E")
-  expect tab.stored(:local, "necklaces") == `{"souvenirs":[` + souvenir + "]}"
 }

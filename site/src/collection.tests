@@ -1,6 +1,6 @@
-// Plays Lagoon 1 more than once, to see which necklace it keeps.
+// Which necklace a meal keeps in Necklaces, and how that leads back to the meal.
 import test_tabs { BrowserTab, css }
-import ./browsing { eat, open_game, take_hint }
+import ./browsing { eat, open_game, progress, take_hint, words_so_far }
 
 with test_tabs
 
@@ -74,4 +74,32 @@ test "another pearl replaces a longer necklace, and then more teeth replace that
   finish_again(tab, "led dew deer lady")
   expect kept(tab) == "W D E E R L D Y: Shed the gold, Take no hints"
     and not says_earlier_stays(tab)
+}
+
+test "a meal's necklace leads back to a second attempt that's under way" {
+  set_time_limit(120s)
+  tab = open_game()
+  eat(tab, "lad lad dare reed")
+  tab.click("See your necklace")
+  tab.click("Play this again")
+  take_hint(tab)
+  eat(tab, "lad war")
+  tab.click("Meals")
+  tab.click("Reef 1")
+  tab.click("Necklaces")
+  tab.click("Lagoon 1, 2 pearls: L D A R")
+  tab.click("Go on with this meal")
+  expect progress(tab) == ("LAD WAR", true)
+}
+
+test "a necklace leads back to an attempt that has only a trail, and doesn't call it a new one" {
+  set_time_limit(120s)
+  tab = open_game()
+  eat(tab, "lad lad dare reed")
+  for _ in 0..4 { tab.click("Undo") }
+  tab.click("Necklaces")
+  tab.click("Lagoon 1, 2 pearls: L D A R")
+  tab.click("Go on with this meal")
+  tab.click("Redo")
+  expect words_so_far(tab) == "LAD"
 }
