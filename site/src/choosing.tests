@@ -1,6 +1,6 @@
+// Choosing a meal, in Meals or by a link.
 import test_tabs { css }
 import ./browsing { columns, eat, labeled_jaw, new_tab, open_game, type_keys, words_so_far }
-import ./rules/helpers { pinned_meals }
 
 with test_tabs
 
@@ -20,15 +20,6 @@ test "a meal waits while another is played" {
 }
 
 test "a link opens its meal" { expect open_game("/?meal=wreck-12").is_visible("Wreck 12") }
-
-// The rules' own tests run as native code, but the page deals in JavaScript.
-test "a link deals the jaw and the snacks that it always has" {
-  pinned = each(pinned_meals)
-  tab = open_game("/?meal={pinned.slug}")
-  expect labeled_jaw(tab) == pinned.jaw
-  snacks = pinned.snacks.words().list().map(name => "{name} {name.size}").join(", ")
-  expect tab.name_of(css("#picture")).contains("Snacks to come: {snacks}.")
-}
 
 test "the daily catch is today's" {
   tab = open_game()

@@ -1,6 +1,6 @@
+// What a finished meal shows, and what it offers next.
 import test_tabs { becomes_true, css, role, wait }
-import ./browsing { columns, eat, open_game, status, take_hint }
-import ./reading { card_canvas, gold }
+import ./browsing { columns, eat, open_game, status }
 
 with test_tabs
 
@@ -54,16 +54,4 @@ test "the necklace can be saved as a picture" {
   tab.click("Save picture")
   expect becomes_true(20s, () => tab.downloads().size == 1)
   expect tab.downloads()[0].name == "Necklace from Lagoon 1.png"
-}
-
-test "the card shows the pearls that were earned, and the gold tooth in its place" {
-  tab = open_game()
-  take_hint(tab)
-  eat(tab, "lad lad draw reed")
-  wait(3s)
-  (card, pearl) = (card_canvas(tab), "#f4e9ff")
-  expect [338.0, 400.0, 462.0].map(x => card.color(x, 232.0) == pearl) == [true, true, false]
-
-  // The necklace is L D R A W E, so the gold tooth is the second on the right.
-  expect card.color(566.0, 657.0) == gold and card.color(234.0, 657.0) != gold
 }

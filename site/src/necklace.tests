@@ -3,8 +3,10 @@
 import json
 import math { tau }
 import test_tabs { BrowserTab, css, wait }
-import ./browsing { eat }
-import ./reading { Alphabet, Canvas, DrawnBead, card_canvas, closest, learn_front_row, open_large }
+import ./browsing { eat, open_game, take_hint }
+import ./reading {
+  Alphabet, Canvas, DrawnBead, card_canvas, closest, gold, ivory, learn_front_row, open_large,
+}
 import ./rules/souvenir { Collection, Souvenir }
 import ./rules/teeth { Letter }
 import ./rules/waters { MealName }
@@ -50,6 +52,17 @@ fn describe(beads: [DrawnBead?], alphabet: Alphabet) -> Text {
 }
 
 fn between_gaps(teeth: [Str]) -> Text { (["-"] + teeth + ["-"]).join(" ") }
+
+test "fallen teeth hang on the necklace in order, until the bite is undone" {
+  tab = open_game()
+  eat(tab, "war")
+  wait(2s)
+  expect Canvas(tab).color(-20.0, 738.0) == gold and Canvas(tab).color(26.0, 738.0) == ivory
+  expect tab.name_of(css("#picture")).ends_with("Teeth on its necklace: W R.")
+  tab.click("Undo")
+  wait(1s)
+  expect Canvas(tab).color(-20.0, 738.0) != gold and Canvas(tab).color(26.0, 738.0) != ivory
+}
 
 test "the cord shows the fallen teeth after each bite, and the card shows them at the end" {
   set_time_limit(180s)
@@ -98,4 +111,16 @@ test "a card in Necklaces shows every tooth, from one to as many as a jaw can ho
   tab.click(css(".gallery button"))
   wait(1s)
   expect describe(on_card(tab, count), alphabet) == between_gaps(fallen)
+}
+
+test "the card shows the pearls that were earned, and the gold tooth in its place" {
+  tab = open_game()
+  take_hint(tab)
+  eat(tab, "lad lad draw reed")
+  wait(3s)
+  (card, pearl) = (card_canvas(tab), "#f4e9ff")
+  expect [338.0, 400.0, 462.0].map(x => card.color(x, 232.0) == pearl) == [true, true, false]
+
+  // The necklace is L D R A W E, so the gold tooth is the second on the right.
+  expect card.color(566.0, 657.0) == gold and card.color(234.0, 657.0) != gold
 }

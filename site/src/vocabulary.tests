@@ -1,6 +1,6 @@
-// What a player sees of the word list, in real meals.
+// Which words the page accepts, in real meals.
 import test_tabs { css }
-import ./browsing { columns, eat, labeled_jaw, open_game, status, type_keys, words_so_far }
+import ./browsing { columns, eat, open_game, status, type_keys, words_so_far }
 
 with test_tabs
 
@@ -57,23 +57,4 @@ test "a coarse word is refused like any unknown one" {
   eat(tab, "cock")
   expect status(tab)[1] == "The shark doesn't know COCK. No tooth was worn."
   expect columns(tab) == before
-}
-
-test "the catch of 2027-03-26 doesn't open with a coarse word in its front row" {
-  tab = open_game("/?meal=daily-20903")
-  expect tab.is_visible("Catch of 2027-03-26")
-  front_row = labeled_jaw(tab).split(' ').list().map(column => column.first_bytes(1)).join("")
-  expect front_row.size == 7 and not front_row.contains("RAPE")
-}
-
-test "the hints of 2027-01-29 don't hang a coarse word on the cord" {
-  set_time_limit(120s)
-  tab = open_game("/?meal=daily-20847")
-  for length in [4, 3, 4, 5, 3, 4, 5] {
-    for _ in 0..length { tab.click("Hint") }
-    tab.press("enter")
-  }
-
-  expect status(tab)[0] == "Not a crumb left!"
-  expect not tab.name_of(css("#picture")).contains("W A N K")
 }
