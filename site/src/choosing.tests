@@ -4,7 +4,7 @@ import ./browsing { columns, eat, labeled_jaw, new_tab, open_game, type_keys, wo
 
 with test_tabs
 
-test "a meal waits while another is played" {
+test "a meal keeps its bites while another is played" {
   tab = open_game()
   eat(tab, "war")
   type_keys(tab, "le")

@@ -64,7 +64,7 @@ test "every everyday word has its plural, unless it's known to have none" {
   expect plurals.filter(plural => plural.size <= 6 and not is_word(plural)) == []
 }
 
-// So was each of these. A few have a plural that's spelled another way, such as LOCHS.
+// Each of these was looked at too. A few have a plural that's spelled another way, such as LOCHS.
 const rarer_without_plural = """
   abaci aback abaft abler achy acing acrid afar afire afoot afoul aft agape aging aglow agog ahem
   ahold ahoy airy ajar akin alee alga algae algal alit aloft aloof amid ammo amok anew anon apace
@@ -100,7 +100,7 @@ const rarer_without_plural = """
   yech yep yipe yon yore yum yup zein zen ziti zonal
   """
 
-test "so does every other word that doesn't end in -S, -ED or -LY" {
+test "every rarer word has its plural, unless it ends in -S, -ED or -LY or is known to have none" {
   exceptions = Set.of(read_words(rarer_without_plural))
   plurals = other_words
     .filter(

@@ -35,12 +35,15 @@ test "the first meals fit their waters, have gold, spell nothing coarse, and can
   for number in 1..=100 { check_meal(MealName { waters, number }) }
 }
 
-test "so does every daily catch of 2027" {
+test "every catch of 2027 fits its waters, has gold, spells nothing coarse, and can be finished" {
   first = each(20819, 20892, 20965, 21038, 21111)
   for number in first..first + 73 { check_meal(MealName { waters: :daily, number }) }
 }
 
-test "so does a meal with any number" (waters: Waters, number: MealNumber) {
+test "any meal fits its waters, has gold, spells nothing coarse, and can be finished" (
+  waters: Waters,
+  number: MealNumber,
+) {
   check_meal(MealName { waters, number })
 }
 

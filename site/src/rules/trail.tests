@@ -8,7 +8,7 @@ import ./standing { all_bites }
 import ./waters { MealName, Waters }
 import ./words { everyday_words }
 
-// The ticket's rules, kept as a plain log in which a jaw is all of its teeth and their wear.
+// A model of the trail: a plain log in which a jaw is all of its teeth and their wear.
 type Diary { bites: List<(Text, Picks)> = [], marked: Set<Text> = Set() }
 
 fn Diary.tried_at(self, game: Game) -> List<Picks> {
