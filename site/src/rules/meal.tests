@@ -2,7 +2,7 @@ import codec
 import sha256
 import time
 import ./advice { advise }
-import ./helpers { PinnedMeal, jaw_of, pinned_meals, snacks_of }
+import ./helpers { jaw_of, pinned_meals, snacks_of }
 import ./play { Play }
 import ./waters { MealNumber, daily_catch, read_slug }
 import ./words { coarse_words, everyday_words }
@@ -61,92 +61,20 @@ fn deal_of(name: MealName) -> Text {
   "{jaw_of(start)} {snacks_of(start)}"
 }
 
-// What these names dealt before coarse words were ruled out, in five front rows and six necklaces.
-const coarse_deals: List<PinnedMeal> = [
-  PinnedMeal {
-    slug: "reef-75",
-    jaw: "T1V1A2 O1A3E2 W2L3S3 O3P1S1 P1E2 D3L3 N3T2",
-    snacks: "cod crab boot eel tuna jelly",
-  },
-  PinnedMeal {
-    slug: "abyss-68",
-    jaw: "T1N3D2I3 A2W2F2N2 B3E2T2N2 O3R2W3E3 S1L3R3 E3O2D2 V2A3A3",
-    snacks: "tuna squid cod jelly crab squid boot eel jelly puffer",
-  },
-  PinnedMeal {
-    slug: "daily-20903",
-    jaw: "R2A2N2 A3E2S1 P3N3H2 E3G2 K3O3 E3E3 V1L3",
-    snacks: "boot eel tuna jelly cod crab squid",
-  },
-  PinnedMeal {
-    slug: "daily-20966",
-    jaw: "T3T2T3 N3A2O2 O2P3I3 F3L2 A3F2 G2S3 I3U1",
-    snacks: "crab eel tuna jelly cod boot squid",
-  },
-  PinnedMeal {
-    slug: "daily-21107",
-    jaw: "K1N2C2 A1T3N1 R3O2L2 A3A1S3 P3U2 E3I2 E3F1",
-    snacks: "boot cod tuna squid eel crab jelly",
-  },
-  PinnedMeal {
-    slug: "reef-16",
-    jaw: "S2N2O2 N3T2P3 A3N2L2 I3E3 W2A1 G3E1 K1U2",
-    snacks: "eel tuna crab cod boot squid",
-  },
-  PinnedMeal {
-    slug: "abyss-55",
-    jaw: "A3R2J1O2 W1O3M1T2 N3W3R3L1 L3G1E3T1 E3T3A1A3 C2H3I1 K2E3E1R2",
-    snacks: "boot squid eel jelly crab squid tuna cod jelly puffer",
-  },
-  PinnedMeal {
-    slug: "daily-20847",
-    jaw: "N2K1C2 A3E2A2 L3D2A3 W3C1 S3E2 E3G2 E3H3",
-    snacks: "crab cod tuna jelly eel boot squid",
-  },
-  PinnedMeal {
-    slug: "daily-20947",
-    jaw: "H2I2P1 E3N3H1 P2E1R2 R3A1I3 A3T3 C3T3 F1W3",
-    snacks: "boot cod crab squid eel tuna jelly",
-  },
-  PinnedMeal {
-    slug: "daily-21014",
-    jaw: "L3C1T2 K1P3E1 R2G1A2 A1V1E2 E3N1Y1 B2S2 O3I3",
-    snacks: "boot eel crab jelly cod tuna squid",
-  },
-  PinnedMeal {
-    slug: "daily-21169",
-    jaw: "P1V1E3 K2M3S2 S2E3A1 N3A2 A3P3 A3S2 R3L2",
-    snacks: "boot eel crab squid cod tuna jelly",
-  },
-]
-
-test "the meals that were coarse are dealt differently, and the same for everyone" {
-  deals =
-    coarse_deals.map(coarse => deal_of(read_slug(coarse.slug) else panic("not a meal's name")))
-  for at, coarse in coarse_deals { expect not deals[at].starts_with(coarse.jaw) }
-  expect digest(deals) == "77ac48b99c347466"
-}
-
-// The coarse deals stand in for their meals, so the digests are still those of the first dealer.
 fn digest_of_meals(waters: Waters, first: Int, count: Int) -> Text {
-  digest(List.filled_by(count, offset => {
-    name = MealName { waters, number: first + offset }
-    coarse =
-      coarse_deals.first_where(pinned => pinned.slug == name.slug()) else return deal_of(name)
-    "{coarse.jaw} {coarse.snacks}"
-  }))
+  digest(List.filled_by(count, offset => deal_of(MealName { waters, number: first + offset })))
 }
 
 // A small change to the dealer can leave most meals alone, so these pin the first 100 of each of
 // the waters, and every daily catch of 2027.
 test digest_of_meals {
   :lagoon, 1, 100    => "cc99c43a4173175b"
-  :reef, 1, 100      => "bbf4319c6aada909"
+  :reef, 1, 100      => "5102a443b0a4e528"
   :wreck, 1, 100     => "5306b48053429ad8"
-  :abyss, 1, 100     => "fdbc8e861a167650"
-  :daily, 20819, 120 => "8e7fe30ea759e90b"
-  :daily, 20939, 120 => "9eff70f4b440fa1a"
-  :daily, 21059, 125 => "99691a33938f669a"
+  :abyss, 1, 100     => "b28adeff3b5b7ad4"
+  :daily, 20819, 120 => "4008e01eca18c27b"
+  :daily, 20939, 120 => "3dbcfc43b8ddefb5"
+  :daily, 21059, 125 => "ccf84ab5ae5d4392"
 }
 
 // Swapping one word for another would change only the few meals that draw it, or that spell it if
