@@ -1,6 +1,6 @@
 // Picking teeth, by tap or by key, and biting with them.
 import test_tabs { css, role }
-import ./browsing { columns, eat, open_game, status, tooth, type_keys }
+import ./browsing { columns, eat, main_button, open_game, status, tooth, type_keys }
 
 with test_tabs
 
@@ -59,6 +59,16 @@ test "Backspace, Erase and Escape shorten the word, and a digit picks a column" 
   type_keys(tab, "a")
   tab.press("escape")
   expect tab.is_disabled("Bite")
+}
+
+test "a digit past the last column, or on a gap, picks nothing and says why" {
+  tab = open_game()
+  type_keys(tab, "l7")
+  expect status(tab)[1] == "There's no tooth there." and main_button(tab) == "Bite L"
+  tab.press("escape")
+  eat(tab, "raw led")
+  type_keys(tab, "4")
+  expect status(tab)[1] == "There's no tooth there." and tab.is_disabled("Bite")
 }
 
 test "Enter bites, even if a tooth or Undo was the last thing clicked" {

@@ -93,6 +93,14 @@ pub fn tried(tab: BrowserTab) -> List<Text> {
 // The rows under Unfinished, while Meals is open.
 pub fn unfinished(tab: BrowserTab) -> List<Text> { tab.texts(css(".unfinished .go-on")) }
 
+// The cards in Necklaces, while that's open.
+pub fn necklaces(tab: BrowserTab) -> List<Text> {
+  List.filled_by(
+    tab.count(css(".gallery button")),
+    at => tab.name_of(css(".gallery button:nth-child({at + 1})")),
+  )
+}
+
 pub fn clear(tab: BrowserTab, title: Str) {
   tab.click("Clear {title}")
   tab.click("Clear")

@@ -1,6 +1,6 @@
 // Which necklace a meal keeps in Necklaces, and how that leads back to the meal.
 import test_tabs { BrowserTab, css }
-import ./browsing { eat, open_game, progress, take_hint, words_so_far }
+import ./browsing { eat, necklaces, open_game, progress, take_hint, words_so_far }
 
 with test_tabs
 
@@ -74,6 +74,20 @@ test "another pearl replaces a longer necklace, and then more teeth replace that
   finish_again(tab, "led dew deer lady")
   expect kept(tab) == "W D E E R L D Y: Shed the gold, Take no hints"
     and not says_earlier_stays(tab)
+}
+
+test "a better necklace takes the old one's place in Necklaces, and in its totals" {
+  set_time_limit(120s)
+  tab = open_game()
+  finish(tab, "lad lad dare reed")
+  tab.click("Play Lagoon 2")
+  finish(tab, "now ton worn iron")
+  for button in ["Close", "Necklaces", "Lagoon 1, 2 pearls: L D A R"] { tab.click(button) }
+  finish_again(tab, "led dew deer lady")
+  for button in ["Close", "Necklaces"] { tab.click(button) }
+  expect tab.is_visible("2 necklaces, with 16 teeth and 6 pearls.")
+  expect necklaces(tab)
+    == ["Lagoon 2, 3 pearls: T W O N I R O N", "Lagoon 1, 3 pearls: W D E E R L D Y"]
 }
 
 test "a meal's necklace leads back to a second attempt that's under way" {

@@ -1,5 +1,5 @@
 // What a finished meal shows, and what it offers next.
-import test_tabs { becomes_true, css, role, wait }
+import test_tabs { BrowserTab, becomes_true, css, role, wait }
 import ./browsing { columns, eat, open_game, status }
 
 with test_tabs
@@ -54,4 +54,37 @@ test "the necklace can be saved as a picture" {
   tab.click("Save picture")
   expect becomes_true(20s, () => tab.downloads().size == 1)
   expect tab.downloads()[0].name == "Necklace from Lagoon 1.png"
+}
+
+fn offers(tab: BrowserTab) -> List<Text> { tab.texts(css(".keepsake button")) }
+
+test "the README's first meal ends by offering the next, and a dive that has no lesson" {
+  set_time_limit(120s)
+  tab = open_game()
+  eat(tab, "led dew deer lady")
+  wait(2s)
+  expect offers(tab) == ["Play Lagoon 2", "Dive to the Reef", "Play this again", "Save picture"]
+  tab.click("Dive to the Reef")
+  expect tab.is_visible("Reef 1")
+  expect status(tab)[1] == "The front teeth can spell 17 words of that length."
+}
+
+test "an Abyss meal's ending offers the next, and no dive" {
+  set_time_limit(120s)
+  tab = open_game("/?meal=abyss-1")
+  eat(tab, "lift field lit judge debt wagon gain kid admit unlock")
+  tab.click("See your necklace")
+  expect offers(tab) == ["Play Abyss 2", "Play this again", "Save picture"]
+}
+
+test "a daily catch's ending offers no other meal, and Meals then ticks it" {
+  set_time_limit(120s)
+  tab = open_game()
+  for button in ["Meals", "Catch of 2027-03-01"] { tab.click(button) }
+  eat(tab, "feel ten else steak tan bank brisk")
+  tab.click("See your necklace")
+  expect tab.name_of(css("#keepsake")) == "Catch of 2027-03-01, 3 pearls: F N E L S E T A N K"
+  expect offers(tab) == ["Play this again", "Save picture"]
+  for button in ["Close", "Meals"] { tab.click(button) }
+  expect tab.texts(css(".waters .daily strong")) == ["Catch of 2027-03-01 ✓"]
 }

@@ -3,8 +3,8 @@ import json
 import random
 import test_tabs { BrowserTab, css }
 import ./browsing {
-  clear, eat, hint_pearl, open_game, open_saved, progress, status, take_hint, unfinished,
-  words_so_far,
+  clear, eat, hint_pearl, necklaces, open_game, open_saved, progress, status, take_hint, tried,
+  unfinished, words_so_far,
 }
 import ./rules/attempts { Attempts }
 import ./rules/souvenir { Collection }
@@ -34,10 +34,7 @@ test "bites that couldn't be saved outlast another tab's save" {
 fn necklaces_after_reload(tab: BrowserTab) -> List<Text> {
   tab.reload()
   tab.click("Necklaces")
-  List.filled_by(
-    tab.count(css(".gallery button")),
-    at => tab.name_of(css(".gallery button:nth-child({at + 1})")),
-  )
+  necklaces(tab)
 }
 
 test "a necklace that couldn't be saved at first is saved with the next meal" {
@@ -148,6 +145,35 @@ test "after a refused bite and another tab's, the next save keeps both" {
   expect progress(tab) == ("LED DEW DEER", false)
   tab.visit("/?meal=reef-1")
   expect progress(tab) == ("HEM", false)
+}
+
+test "the sound button saves a meal and a necklace that were refused" {
+  set_time_limit(120s)
+  tab = open_game()
+  tab.set_storage_full(true)
+  eat(tab, "led dew deer lady")
+  tab.set_storage_full(false)
+  tab.click("Sound is on")
+  tab.reload()
+  expect status(tab)[0] == "Not a crumb left!" and tab.is_visible("Sound is off")
+  tab.click("Necklaces")
+  expect tab.is_visible("1 necklace, with 8 teeth and 3 pearls.")
+}
+
+test "a tab keeps its refused bite, and its next save replaces another tab's but not their hint" {
+  set_time_limit(120s)
+  tab = open_game("/?meal=lagoon-1")
+  tab.set_storage_full(true)
+  eat(tab, "led")
+  tab.set_storage_full(false)
+  other = open_game("/?meal=lagoon-1")
+  eat(other, "raw")
+  other.click("Hint")
+  expect words_so_far(tab) == "LED" and words_so_far(other) == "RAW"
+  eat(tab, "dew")
+  expect progress(tab) == ("LED DEW", true) and progress(other) == ("LED DEW", true)
+  for _ in 0..2 { other.click("Undo") }
+  expect tried(other) == ["LED"]
 }
 
 // The rest of this file plays in three tabs while the storage fills and empties, and compares them

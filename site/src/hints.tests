@@ -1,6 +1,8 @@
 // What a hint says, and which of two like teeth a letter takes after one.
 import test_tabs { BrowserTab, css }
-import ./browsing { eat, open_game, status, take_hint, type_keys }
+import ./browsing {
+  clear, columns, eat, hint_pearl, main_button, open_game, status, take_hint, tooth, type_keys,
+}
 
 with test_tabs
 
@@ -126,4 +128,29 @@ test "the hint's teeth outlast a refused bite, and choosing the same meal again"
   tab.click(css(".unfinished .go-on"))
   tab.focus(css("#stage"))
   expect preview_of(tab, "camp") == hinted_bite
+}
+
+// The places of the teeth that are picked, from the left.
+fn picked_places(tab: BrowserTab) -> List<Int> {
+  List
+    .filled_by(columns(tab).size, column => column + 1)
+    .filter(place => tab.attribute(tooth(place - 1), "aria-pressed") == "true")
+}
+
+test "the hint's teeth outlast a Clear that leaves the jaw as it is, but stay in their own tab" {
+  set_time_limit(120s)
+  tab = open_game("/?meal=reef-7")
+  eat(tab, "oak")
+  tab.click("Undo")
+  take_hint(tab)
+  tab.click("Meals")
+  clear(tab, "Reef 7")
+  tab.click("Close")
+  type_keys(tab, "oak")
+  expect main_button(tab) == "Bite OAK" and picked_places(tab) == [2, 3, 7]
+
+  other = open_game("/?meal=reef-7")
+  type_keys(other, "oak")
+  expect main_button(other) == "Bite OAK" and picked_places(other) == [2, 3, 5]
+  expect hint_pearl(tab) == "Missed" and hint_pearl(other) == "Missed"
 }
