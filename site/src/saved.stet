@@ -1,5 +1,5 @@
 // What's kept in the browser.
-import json
+import json { Json }
 import storage
 import ./rules/attempts { Attempts, attempt_of }
 import ./rules/changes { Change, played, with_changes }
@@ -7,85 +7,95 @@ import ./rules/play { Play }
 import ./rules/souvenir { Collection, Souvenir, souvenir_of }
 import ./rules/waters { MealName }
 
-live necklaces = storage.slot("necklaces", Collection())
-live progress = storage.slot("attempts", Attempts {})
+const collection_key = "necklaces"
+const attempts_key = "attempts"
+
+// The slots are made here and not in `saver`, so that `stet accept` can see their keys.
+live collection_slot = storage.slot(collection_key, Collection())
+live attempts_slot = storage.slot(attempts_key, Attempts {})
 live muted = storage.slot("muted", false)
 
-// A slot whose save is refused stops hearing other tabs, and once one of them has saved, only `set`
-// gets it going again. Until then, these say what's stored. They never save, and they hold plain
-// text so that it's only decoded when it's needed.
-live necklaces_text = storage.slot("necklaces", "", from_text: keep_text, to_text: same_text)
-live progress_text = storage.slot("attempts", "", from_text: keep_text, to_text: same_text)
-live stored_collection = json.try_decode<Collection>(@necklaces_text.value) else Collection()
-live stored_attempts = json.try_decode<Attempts>(@progress_text.value) else Attempts {}
+live collection_saver = saver(@collection_slot, collection_key, Collection())
+live attempts_saver = saver(@attempts_slot, attempts_key, Attempts {})
 
-fn keep_text(text: Str) -> Text? { text }
-fn same_text(text: Text) -> Text { text }
-
-// These are empty after a save, unless the browser refused it.
-var unsaved_necklaces = List<Souvenir>()
-var unsaved_changes = List<Change>()
-
-pub live collection = if @necklaces.has_failed {
-  @stored_collection.with_all(@unsaved_necklaces)
-} else {
-  @necklaces.value
-}
-
-pub live attempts = if @progress.has_failed {
-  with_changes(@stored_attempts, @unsaved_changes)
-} else {
-  @progress.value
-}
-
+pub live collection = @collection_saver.value
+pub live attempts = @attempts_saver.value
 pub live is_muted = @muted.value
 
-// Keeps this play's necklace if it's finished.
-pub fn keep_necklace(play: Play) {
-  if souvenir_of(play) is some(souvenir) { @unsaved_necklaces.push(souvenir) }
-  save_necklaces()
+pub fn keep_necklace(souvenir: Souvenir) {
+  @collection_saver.add(souvenir)
+  save_all()
 }
 
+// Keeps this play's attempt, and its necklace if it's finished.
 pub fn keep_progress(play: Play) {
-  keep_necklace(play)
-  @unsaved_changes.push(played(@attempts, attempt_of(play)))
-  save_changes()
+  if souvenir_of(play) is some(souvenir) { @collection_saver.add(souvenir) }
+  @attempts_saver.add(played(@attempts, attempt_of(play)))
+  save_all()
 }
 
 pub fn clear_meal(name: MealName) {
-  save_necklaces()
-  @unsaved_changes.push(:cleared(name))
-  save_changes()
+  @attempts_saver.add(:cleared(name))
+  save_all()
 }
 
 pub fn toggle_sound() {
-  save_necklaces()
-  save_changes()
+  save_all()
   @muted.set(not @is_muted)
 }
 
-fn save_necklaces() {
-  if @unsaved_necklaces.is_empty() { return }
-  @necklaces_text.read_again()
-  if @necklaces.has_failed {
-    @necklaces.set(@collection)
-  } else {
-    earned = copy @unsaved_necklaces
-    @necklaces.change(it => it = it.with_all(earned))
-  }
-
-  if not @necklaces.has_failed { @unsaved_necklaces.clear() }
+// Every save comes through here, even the sound button's, since each is a chance to store whatever
+// the browser refused before. Necklaces go first, in case there's only room for some of it.
+fn save_all() {
+  @collection_saver.save()
+  @attempts_saver.save()
 }
 
-fn save_changes() {
-  if @unsaved_changes.is_empty() { return }
-  @progress_text.read_again()
-  if @progress.has_failed {
-    @progress.set(@attempts)
-  } else {
-    made = copy @unsaved_changes
-    @progress.change(it => it = with_changes(it, made))
-  }
-
-  if not @progress.has_failed { @unsaved_changes.clear() }
+// A value that's saved by making this tab's updates to whatever is stored, so that another tab's
+// saves aren't lost.
+trait Updatable: Json + Copy + Owned {
+  type Update: Copy + Owned
+  updated_by(self, updates: [Self.Update]) -> Self uses nothing
 }
+
+Collection is Updatable {
+  Update = Souvenir
+  fn updated_by(self, updates: [Souvenir]) -> Collection { @with_all(updates) }
+}
+
+Attempts is Updatable {
+  Update = Change
+  fn updated_by(self, updates: [Change]) -> Attempts { with_changes(self, updates) }
+}
+
+// Saves updates to a slot, and keeps those that the browser refuses for the next try.
+helper saver<T: Updatable>(slot: storage.slot<T>, key: Str, default: T) {
+  // A slot whose save is refused stops hearing other tabs, and once one of them has saved, only
+  // `set` gets it going again. Until then, this says what's stored. It never saves, and it holds
+  // plain text so that it's only decoded when it's needed.
+  live text = storage.slot(key, "", from_text: keep_text, to_text: same_text)
+  live stored = json.try_decode<T>(@text.value) else default
+
+  // This is empty after a save, unless the browser refused it.
+  var unsaved = List<T.Update>()
+
+  pub live value = if slot.has_failed { @stored.updated_by(@unsaved) } else { slot.value }
+
+  pub fn add(update: T.Update) { @unsaved.push(update) }
+
+  pub fn save() {
+    if @unsaved.is_empty() { return }
+    @text.read_again()
+    if slot.has_failed {
+      slot.set(@value)
+    } else {
+      updates = copy @unsaved
+      slot.change(it => it = it.updated_by(updates))
+    }
+
+    if not slot.has_failed { @unsaved.clear() }
+  }
+}
+
+fn keep_text(text: Str) -> Text? { text }
+fn same_text(text: Text) -> Text { text }

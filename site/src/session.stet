@@ -4,6 +4,7 @@ import ./effects
 import ./rules/advice { advise, is_gold_out_of_reach, last_hope, show_hint }
 import ./rules/attempts { attempt_of }
 import ./rules/play { Play }
+import ./rules/souvenir { souvenir_of }
 import ./rules/standing { is_tight, standing_of }
 import ./rules/waters { MealName, read_slug }
 import ./saved
@@ -15,7 +16,9 @@ pub var play =
   saved.attempts.resume(read_slug(router.query("meal") else "") else saved.attempts.latest())
 
 // The page may open on a finished meal whose necklace was never saved.
-task recover_necklace { saved.keep_necklace(@play) }
+task recover_necklace {
+  if souvenir_of(@play) is some(souvenir) { saved.keep_necklace(souvenir) }
+}
 
 // What the page said about the player's last move, if that needed a reply.
 pub var remark: Text? = none
