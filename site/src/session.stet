@@ -106,14 +106,12 @@ pub fn undo() {
 
 pub fn rewind_to(bite_count: Int) {
   @play.rewind_to(bite_count)
-  start_afresh()
-  saved.keep_progress(@play)
+  tidy_after(:step_back)
 }
 
 pub fn go_back() {
   advice.go_back(edit @play)
-  start_afresh()
-  saved.keep_progress(@play)
+  tidy_after(:step_back)
   if is_gold_out_of_reach(@play) { @remark = wording.gold_out_of_reach }
 }
 
@@ -125,15 +123,14 @@ pub fn replay(name: MealName) { serve(saved.attempts.play_again(name)) }
 fn serve(take play: Play) {
   router.replace("?meal={play.meal.name.slug()}")
   @play.give_way_to(play)
-  start_afresh()
-  saved.keep_progress(@play)
+  tidy_after(:meal_chosen)
 }
 
 pub fn clear_meal(name: MealName) {
   saved.clear_meal(name)
   if name == @play.meal.name {
     @play.give_way_to(saved.attempts.resume(name))
-    forget_last_jaw()
+    tidy_after(:meal_cleared)
   }
 }
 
@@ -147,33 +144,41 @@ task follow_other_tabs {
     resumed = saved.attempts.resume(name)
     if attempt_of(resumed) != attempt_of(@play) {
       @play.give_way_to(resumed)
-      start_afresh()
+      tidy_after(:other_tab)
     }
   }
 }
 
-fn start_afresh() {
-  forget_last_jaw()
-  sheets.close()
+// The ways, besides a bite, in which the jaw on the screen is replaced.
+//
+// Saving counts as playing the meal. A Clear doesn't count, and is stored already, as is another
+// tab's move. An open dialog, or the ending that's on its way, would hide the new jaw or be about
+// the old one, but Meals stays open after a Clear so that more can be cleared.
+//
+// None of them decides what becomes of a hint. The pearl goes with the attempt, and Play keeps the
+// teeth that typing prefers for just as long as the jaw is the same.
+table Replacement | saves: Bool | closes_dialog: Bool {
+  step_back       | true        | true
+  meal_chosen     | true        | true
+  meal_cleared    | false       | false
+  other_tab       | false       | true
 }
 
-// Forgets all that was about the jaw that's just been replaced.
-fn forget_last_jaw() {
+fn tidy_after(replacement: Replacement) {
   @remark = none
   effects.settle()
+  if replacement.closes_dialog { sheets.close() }
+  if replacement.saves { saved.keep_progress(@play) }
 }
 
 pub fn hint() {
   if @standing != :playing { return }
+
+  // The pearl is given up, and that's saved, before anything is searched for or shown.
   @play.note_hint()
   saved.keep_progress(@play)
   match advise(@play) {
-    :go_back(_) => {
-      @play.clear_word()
-      @play.mark_jaw()
-      saved.keep_progress(@play)
-      @remark = wording.dead_end
-    }
+    :go_back(_) => admit_dead_end()
     :bite(picks, sheds_all_gold) => {
       show_hint(edit @play, picks)
       @remark = wording.hint(@play, sheds_all_gold)
@@ -182,4 +187,12 @@ pub fn hint() {
       if @play.picks == picks { Window.focus("stage") }
     }
   }
+}
+
+// Unlike a hint's letters, this answer leaves a mark in the trail, so it needs a save of its own.
+fn admit_dead_end() {
+  @play.clear_word()
+  @play.mark_jaw()
+  saved.keep_progress(@play)
+  @remark = wording.dead_end
 }
