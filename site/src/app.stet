@@ -13,8 +13,8 @@ import ./sheets
 import ./stage { Picture, Stage }
 import ./trail { TrailSheet }
 
-// No handler can give a hint without first marking the meal as hinted.
-claim before advise(_) { Play.note_hint called }
+// No handler can give a hint without first giving up the no-hints pearl.
+claim before advise(_) { Play.charge_for_hint called }
 
 // No meal is cleared without asking.
 claim before saved.clear_meal(_) { dialog.confirm returned true }

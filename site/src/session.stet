@@ -175,7 +175,7 @@ pub fn hint() {
   if @standing != :playing { return }
 
   // The pearl is given up, and that's saved, before anything is searched for or shown.
-  @play.note_hint()
+  @play.charge_for_hint()
   saved.keep_progress(@play)
   match advise(@play) {
     :go_back(_) => admit_dead_end()

@@ -99,10 +99,10 @@ pub fn is_gold_out_of_reach(play: Play) -> Bool {
 // Spells as much of an advised bite as this press of Hint gives away.
 pub fn show_hint(edit play: Play, picks: Picks) {
   proved require is_bite(play.game, picks)
-  claim play.hint == picks and picks.starts_with(play.picks)
+  claim play.preferred == picks and picks.starts_with(play.picks)
   claim play.picks == picks or not is_coarse(play.game.spelling(play.picks))
 
-  play.remember_hint(picks)
+  play.prefer(picks)
   shown = letters_to_reveal(play, picks)
   play.spell(picks[..shown]) catch _ { panic("advice is always a bite") }
 }

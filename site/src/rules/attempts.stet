@@ -96,7 +96,7 @@ pub fn Attempts.resume(self, name: MealName) -> Play {
 
   // Making the bites again gives an older save its trail. A newer one's has them first already.
   var play = Play(Meal(name), trail: copy attempt.trail)
-  if attempt.is_hinted { play.note_hint() }
+  if attempt.is_hinted { play.charge_for_hint() }
   for at, picks in attempt.bites {
     invariant play.bites == attempt.bites[..at]
     invariant if at == 0 {

@@ -6,7 +6,7 @@ test "a meal is resumed as it was left, even after another has been played" {
   var play = first_lagoon(), attempts = Attempts {}
   attempts.record(attempt_of(play))
   say(edit play, "WAR")
-  play.note_hint()
+  play.charge_for_hint()
   attempts.record(attempt_of(play))
   reef = MealName { waters: :reef, number: 3 }
   attempts.record(Attempt { name: reef, bites: [], is_hinted: false })
@@ -33,7 +33,7 @@ test "a saved bite that names a tooth twice isn't turned into another word" {
 
 test "playing again starts afresh only once the attempt is finished" {
   var play = first_lagoon(), attempts = Attempts {}
-  play.note_hint()
+  play.charge_for_hint()
   for word in ["LAD", "LAD", "DARE", "REED"] {
     attempts.record(attempt_of(play))
     expect attempts.play_again(play.meal.name) == play
@@ -61,7 +61,7 @@ test "in any waters, a meal comes back from JSON just as it was left" (
       }
       :undo => if not play.bites.is_empty() { play.rewind_to(play.bites.size - 1) }
       :go_back => go_back(edit play)
-      :hint => play.note_hint()
+      :hint => play.charge_for_hint()
       :visit_another_meal => {
         other = MealName { ..name, number: name.number % 999_999 + 1 }
         attempts.record(Attempt { name: other, bites: [], is_hinted: not play.is_hinted })

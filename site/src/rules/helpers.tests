@@ -38,7 +38,7 @@ pub fn bite_with(edit play: Play, picks: [Int]) {
 
 pub fn first_lagoon_after(words: Str, with_hint: Bool = false) -> Play {
   var play = first_lagoon()
-  if with_hint { play.note_hint() }
+  if with_hint { play.charge_for_hint() }
   for word in words.words() {
     say(edit play, word) catch _ { panic("{word} was refused") }
   }

@@ -10,21 +10,23 @@ pub type Play {
   pub readonly bites: Route,
   pub readonly game: Game,
   pub readonly picks: Picks,
-  // The bite that a hint gave for this jaw, or else it's empty. It's never saved.
-  pub readonly hint: Picks = [],
-  // Taking bites back doesn't clear these.
+  // The teeth that typing prefers. They're the bite that a hint gave for this jaw, or else there
+  // are none. They go when the jaw changes, and they're never saved.
+  pub readonly preferred: Picks = [],
+  // Taking bites back doesn't clear this.
   pub readonly trail: Trail,
+  // Whether the no-hints pearl has been given up. That lasts for the whole attempt, and is saved.
   pub readonly is_hinted: Bool = false,
 }
   // However bites are made and taken back, the jaw is what the rules make of those that stand.
   claim if follow(@meal.start, @bites) returns replayed { replayed == some(@game) }
   claim @picks.all(column => @game.has_tooth(column))
-  claim @hint.is_empty() or is_bite(@game, @hint)
+  claim @preferred.is_empty() or is_bite(@game, @preferred)
 
 pub fn Play.new(take meal: Meal, take trail: Trail = Trail()) -> Play {
   claim result.meal == meal and result.game == meal.start and result.trail == trail
   claim result.bites.is_empty() and result.picks.is_empty() and not result.is_hinted
-  claim result.hint.is_empty()
+  claim result.preferred.is_empty()
 
   Play { game: meal.start, meal, bites: [], picks: [], trail }
 }
@@ -35,7 +37,7 @@ pub spec fn differs_only_in_word(before: Play, after: Play) -> Bool {
     and after.bites == before.bites
     and after.game == before.game
     and after.trail == before.trail
-    and after.hint == before.hint
+    and after.preferred == before.preferred
     and after.is_hinted == before.is_hinted
 }
 
@@ -68,7 +70,7 @@ pub fn Play.toggle(edit self, column: Int) {
   @picks[twin] = column
 }
 
-// Adds the hint's tooth for this letter, or else the leftmost free one. Fails with a Slip.
+// Adds the preferred tooth for this letter, or else the leftmost free one. Fails with a Slip.
 pub fn Play.type_letter(edit self, letter: u8) {
   claim differs_only_in_word(old self, self)
   claim if fails { @picks == old @picks }
@@ -80,15 +82,15 @@ pub fn Play.type_letter(edit self, letter: u8) {
 
   // So typing the hint's word, or the rest of it, makes the hint's own bite.
   spec typed = old @picks.size
-  claim if typed < @hint.size
-      and old @picks == @hint[..typed]
-      and @game.spelling(@hint)[typed] == letter {
-    succeeds and @picks == @hint[..typed + 1]
+  claim if typed < @preferred.size
+      and old @picks == @preferred[..typed]
+      and @game.spelling(@preferred)[typed] == letter {
+    succeeds and @picks == @preferred[..typed + 1]
   }
 
   if @game.is_finished() { fail Slip.meal_is_over }
   if @picks.size >= @letters_needed() { fail Slip.word_is_full }
-  if @hinted_tooth(letter) is some(column) and not @picks.has(column) { return @toggle(column) }
+  if @preferred_tooth(letter) is some(column) and not @picks.has(column) { return @toggle(column) }
 
   var is_in_front = false
   for column in 0..@game.columns.size {
@@ -100,10 +102,10 @@ pub fn Play.type_letter(edit self, letter: u8) {
   fail if is_in_front { Slip.already_used(letter) } else { Slip.not_in_front(letter) }
 }
 
-// The hint's next tooth, if this letter goes on spelling the hint's word from its start.
-fn Play.hinted_tooth(self, letter: u8) -> Int? {
-  if not @game.spelling(@hint).starts_with(@game.spelling(@picks) + [letter]) { return none }
-  @hint[@picks.size]
+// The next preferred tooth, if this letter goes on spelling their word from its start.
+fn Play.preferred_tooth(self, letter: u8) -> Int? {
+  if not @game.spelling(@preferred).starts_with(@game.spelling(@picks) + [letter]) { return none }
+  @preferred[@picks.size]
 }
 
 pub fn Play.erase_letter(edit self) {
@@ -120,32 +122,34 @@ pub fn Play.clear_word(edit self) {
   @picks.clear()
 }
 
-pub fn Play.note_hint(edit self) {
+// Gives up the no-hints pearl.
+pub fn Play.charge_for_hint(edit self) {
   claim identical(self, Play { ..old self, is_hinted: true })
 
   @is_hinted = true
 }
 
-pub fn Play.remember_hint(edit self, picks: Picks) {
+// Has typing take these teeth, at no cost.
+pub fn Play.prefer(edit self, picks: Picks) {
   proved require is_bite(@game, picks)
-  claim identical(self, Play { ..old self, hint: picks })
+  claim identical(self, Play { ..old self, preferred: picks })
 
-  @hint = picks
+  @preferred = picks
 }
 
-// Gives way to another play, which takes over the hint if it has the same jaw.
+// Gives way to another play, which takes over the preferred teeth if it has the same jaw.
 pub fn Play.give_way_to(edit self, take next: Play) {
-  claim identical(self, Play { ..old next, hint: @hint })
-  claim @hint == if old @game == old next.game { old @hint } else { old next.hint }
+  claim identical(self, Play { ..old next, preferred: @preferred })
+  claim @preferred == if old @game == old next.game { old @preferred } else { old next.preferred }
 
-  if next.game == @game { next.hint = @hint }
+  if next.game == @game { next.preferred = @preferred }
   self = next
 }
 
 // Replaces the word with these teeth. Fails with a Slip.
 pub fn Play.spell(edit self, picks: [Int]) {
   claim differs_only_in_word(old self, self)
-  claim if is_bite(@game, picks) or @hint.starts_with(picks) { succeeds and @picks == picks }
+  claim if is_bite(@game, picks) or @preferred.starts_with(picks) { succeeds and @picks == picks }
 
   @clear_word()
   for column in picks { @toggle(column) }
@@ -156,7 +160,7 @@ pub fn Play.bite(edit self) {
   claim succeeds == is_bite(old @game, old @picks)
   claim if succeeds { @bites == old @bites + [old @picks] } else { identical(self, old self) }
   claim @meal == old @meal and @is_hinted == old @is_hinted
-  claim if succeeds { @hint.is_empty() }
+  claim if succeeds { @preferred.is_empty() }
 
   // Redo would make this bite again from the jaw that it was made from.
   claim if succeeds { @trail.tried_at(old @game).first() == old @picks }
@@ -176,7 +180,7 @@ pub fn Play.bite(edit self) {
   @game.bite(@picks)
   @trail.note_bite(before, @picks)
   @bites.push(replace(edit @picks, []))
-  @hint.clear()
+  @preferred.clear()
   if standing_of(@game) == :stuck { @mark_jaw() }
 }
 
@@ -192,12 +196,12 @@ pub fn Play.rewind_to(edit self, kept: Int) {
   require 0 <= kept <= @bites.size
   claim @bites == old @bites[..kept] and @trail == old @trail
   claim @meal == old @meal and @is_hinted == old @is_hinted
-  claim @hint.is_empty()
+  claim @preferred.is_empty()
 
   @game = @game_after(kept)
   @bites.truncate(kept)
   @picks.clear()
-  @hint.clear()
+  @preferred.clear()
 }
 
 // Does the same, and marks the jaw that it leaves and each one that it passes over.

@@ -39,7 +39,7 @@ test "only a letter that goes on spelling the hint's word takes the hint's tooth
   )
 
   var play = first_lagoon_after("WAD")
-  play.remember_hint([4, 5, 0])
+  play.prefer([4, 5, 0])
   for column in taps { play.toggle(column) }
   for letter in typed.bytes { play.type_letter(letter) }
   expect play.picks == picks
@@ -47,7 +47,7 @@ test "only a letter that goes on spelling the hint's word takes the hint's tooth
 
 test "a letter takes the other tooth if the hint's was tapped for an earlier letter" {
   var play = first_lagoon_after("WAD LAD")
-  play.remember_hint([4, 5, 3, 0])
+  play.prefer([4, 5, 3, 0])
   for column in [4, 3] { play.toggle(column) }
   play.type_letter('E')
   expect play.picks == [4, 3, 5]

@@ -22,7 +22,7 @@ expect listed([]) == []
 
 test "a meal is unfinished from its first bite, for as long as a snack is left" {
   var play = first_lagoon()
-  play.note_hint()
+  play.charge_for_hint()
   expect listed([attempt_of(play)]) == []
   for word in ["LED", "DEW", "DEER", "LADY"] { say(edit play, word) }
   expect listed([attempt_of(play)]) == []
