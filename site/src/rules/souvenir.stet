@@ -48,11 +48,7 @@ pub type Collection { pub readonly souvenirs: List<Souvenir> = [] }
   // Whatever is done to a collection, no meal loses its necklace or any of its pearls.
   claim every method {
     @souvenirs.size >= old @souvenirs.size
-      and (every at, before in old @souvenirs {
-        @souvenirs[at].name == before.name
-          and (if before.has_all_gold { @souvenirs[at].has_all_gold })
-          and (if before.is_unaided { @souvenirs[at].is_unaided })
-      })
+      and (every at, before in old @souvenirs { has_pearls_of(@souvenirs[at], before) })
   }
 
 pub Collection is Json
@@ -60,8 +56,6 @@ pub Collection is Json
 pub fn Collection.new() -> Collection { Collection {} }
 
 pub fn Collection.keep(edit self, souvenir: Souvenir) {
-  claim @souvenirs.any(kept => kept.name == souvenir.name and kept.pearls() >= souvenir.pearls())
-
   // A meal's first necklace goes at the end, and a later one is never added beside it.
   claim if (old @souvenirs).any(kept => kept.name == souvenir.name) {
     @souvenirs.size == old @souvenirs.size
@@ -78,8 +72,17 @@ pub fn Collection.keep(edit self, souvenir: Souvenir) {
 
   at = @souvenirs.find_where(kept => kept.name == souvenir.name)
     else return @souvenirs.push(souvenir)
-  if loses_a_pearl(souvenir, @souvenirs[at]) { return }
-  if merit(souvenir) > merit(@souvenirs[at]) { @souvenirs[at] = souvenir }
+  if replaces(souvenir, @souvenirs[at]) { @souvenirs[at] = souvenir }
+}
+
+fn replaces(later: Souvenir, kept: Souvenir) -> Bool {
+  if has_extra_pearl(kept, later) { return false }
+  has_extra_pearl(later, kept) or later.necklace.size > kept.necklace.size
+}
+
+// Whether one has a pearl that the other lacks.
+fn has_extra_pearl(one: Souvenir, other: Souvenir) -> Bool {
+  (one.has_all_gold and not other.has_all_gold) or (one.is_unaided and not other.is_unaided)
 }
 
 pub fn Collection.with_all(self, earned: [Souvenir]) -> Collection {
@@ -95,6 +98,7 @@ pub fn Collection.with_all(self, earned: [Souvenir]) -> Collection {
   all
 }
 
+// They're from the same meal, and one has every pearl that the other has.
 spec fn has_pearls_of(one: Souvenir, other: Souvenir) -> Bool {
   one.name == other.name
     and (if other.has_all_gold { one.has_all_gold })
@@ -103,18 +107,9 @@ spec fn has_pearls_of(one: Souvenir, other: Souvenir) -> Bool {
 
 // A better necklace has every pearl that the other has, and either another pearl or more teeth.
 pub spec fn is_better(one: Souvenir, other: Souvenir) -> Bool {
-  has_every_pearl =
-    (if other.has_all_gold { one.has_all_gold }) and (if other.is_unaided { one.is_unaided })
-  has_another_pearl =
-    (one.has_all_gold and not other.has_all_gold) or (one.is_unaided and not other.is_unaided)
-  has_every_pearl and (has_another_pearl or one.necklace.size > other.necklace.size)
+  has_pearls_of(one, other)
+    and (not has_pearls_of(other, one) or one.necklace.size > other.necklace.size)
 }
-
-fn loses_a_pearl(later: Souvenir, kept: Souvenir) -> Bool {
-  (kept.has_all_gold and not later.has_all_gold) or (kept.is_unaided and not later.is_unaided)
-}
-
-fn merit(souvenir: Souvenir) -> (Int, Int) { (souvenir.pearls(), souvenir.necklace.size) }
 
 pub fn Collection.has(self, name: MealName) -> Bool { @souvenirs.any(kept => kept.name == name) }
 
