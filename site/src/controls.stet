@@ -7,22 +7,20 @@ import ./trail { TrailButton, TrailLists }
 import ./wording
 
 pub view Controls() {
-  live detail =
-    wording.detail(session.game, session.standing, session.is_jaw_tight, session.jaw_mark)
-  live is_at_ease =
-    session.standing == :playing and not session.is_jaw_tight and session.jaw_mark is none
-  live lesson = if saved.collection.souvenirs.is_empty() and @is_at_ease {
-    wording.lesson(session.play.bites.size)
-  } else {
-    none
-  }
+  // The line under the headline is the first of these that has something to say.
+  live message = session.remark else @preview else @notice else @lesson else @tally
+
+  // Each has a name, so that the words that fit aren't counted again for each letter that's picked.
+  live preview = wording.preview(session.play)
+  live notice = session.trouble.map(trouble => wording.notice(session.game, trouble))
+  live is_newcomer = saved.collection.souvenirs.is_empty()
+  live lesson = if @is_newcomer { wording.lesson(session.play.bites.size) } else { none }
+  live tally = wording.tally(session.game)
 
   <section class="panel controls" class.stuck={session.standing == :stuck} aria-label="Controls">
     <div role="status">
       <h2>{wording.headline(session.game, session.standing)}</h2>
-      <p class.remark={session.remark is not none}>
-        {session.remark else wording.preview(session.play) else @lesson else @detail}
-      </p>
+      <p class.remark={session.remark is not none}>{@message}</p>
     </div>
     <TrailButton/>
     <div class="moves">

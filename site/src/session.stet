@@ -5,7 +5,8 @@ import ./rules/advice { advise, is_gold_out_of_reach, last_hope, show_hint }
 import ./rules/attempts { attempt_of }
 import ./rules/play { Play }
 import ./rules/souvenir { souvenir_of }
-import ./rules/standing { is_tight, standing_of }
+import ./rules/standing { standing_of }
+import ./rules/trouble { trouble_at }
 import ./rules/waters { MealName, read_slug }
 import ./saved
 import ./sheets
@@ -29,13 +30,10 @@ pub live game = @play.game
 pub live trail = @play.trail
 pub live tried = @trail.tried_at(@game)
 pub live standing = standing_of(@game)
-pub live is_jaw_tight = is_tight(@game)
-pub live jaw_mark = @trail.mark_at(@game)
-
-live needs_a_way_out = @standing == :stuck or @is_jaw_tight or @jaw_mark is not none
+pub live trouble = trouble_at(@game, @standing, @trail)
 
 // How many bites to keep, when the player needs to go back.
-pub live way_back: Int? = if @needs_a_way_out and @play.picks.is_empty() {
+pub live way_back: Int? = if @trouble is not none and @play.picks.is_empty() {
   last_hope(@play)
 } else {
   none

@@ -6,6 +6,7 @@ import ./rules/souvenir { Collection, Souvenir }
 import ./rules/standing { Standing, fitting_words }
 import ./rules/teeth { Letter, Tooth, is_gold }
 import ./rules/trail { Mark }
+import ./rules/trouble { Trouble }
 import ./rules/waters { Waters }
 
 pub const dead_end = "There are words to spell, but none that can finish this meal."
@@ -22,23 +23,25 @@ pub fn headline(game: Game, standing: Standing) -> Text {
   "Bite the {snack.name} with {snack.length} letters"
 }
 
-pub fn detail(game: Game, standing: Standing, is_tight: Bool, mark: Mark?) -> Text {
-  snack = game.snacks.first() else return "{teeth(game.necklace.size)} for your necklace."
-  if standing == :stuck {
-    return "The front teeth spell no {snack.length}-letter word for the {snack.name}."
+pub fn notice(game: Game, trouble: Trouble) -> Text {
+  match trouble {
+    :stuck => {
+      snack = game.snacks.first() else panic("a finished meal is never stuck")
+      "The front teeth spell no {snack.length}-letter word for the {snack.name}."
+    }
+    :tight => {
+      others = fitting_words(game).size.with_noun("other does", "others do")
+      "No everyday word fits, but {others}. Try plurals and endings."
+    }
+    :marked(:dead_end) => "This jaw is a dead end."
+    :marked(:needs_a_rarer_word) => "This jaw needs a rarer word."
   }
+}
 
-  count = fitting_words(game).size
-  if is_tight {
-    others = count.with_noun("other does", "others do")
-    return "No everyday word fits, but {others}. Try plurals and endings."
-  }
-
-  match mark {
-    some(:dead_end) => "This jaw is a dead end."
-    some(:needs_a_rarer_word) => "This jaw needs a rarer word."
-    none => "The front teeth can spell {count.with_noun("word", "words")} of that length."
-  }
+// Counts the words that fit, or the fallen teeth once the meal is over.
+pub fn tally(game: Game) -> Text {
+  if game.is_finished() { return "{teeth(game.necklace.size)} for your necklace." }
+  "The front teeth can spell {fitting_words(game).size.with_noun("word", "words")} of that length."
 }
 
 // What biting with the word that's spelled would do to the jaw, if it's a word.
