@@ -37,18 +37,14 @@ view Goals() {
   shed = start.gold_left() - game.gold_left()
 
   <ul class="pearls" aria-label="Pearls">
+    <Pearl goal={:finish} note="{eaten}/{start.snacks.size}" state={earned_if(is_finished, :open)}/>
     <Pearl
-      goal="Eat every snack"
-      note="{eaten}/{start.snacks.size}"
-      state={earned_if(is_finished, :open)}
-    />
-    <Pearl
-      goal="Shed the gold"
+      goal={:gold}
       note="{shed}/{start.gold_left()}"
       state={earned_if(game.gold_left() == 0, if is_finished { :missed } else { :open })}
     />
     <Pearl
-      goal="Take no hints"
+      goal={:no_hints}
       state={if session.play.is_hinted { :missed } else { earned_if(is_finished, :open) }}
     />
   </ul>

@@ -32,9 +32,9 @@ pub view Keepsake(souvenir: Souvenir, children: view()) {
     <Card id="keepsake" souvenir={souvenir} pixels={1200}/>
     <div class="stack">
       <ul class="pearls" aria-label="Pearls">
-        <Pearl goal="Eat every snack" state={:earned}/>
-        <Pearl goal="Shed the gold" state={earned_if(souvenir.has_all_gold, :missed)}/>
-        <Pearl goal="Take no hints" state={earned_if(souvenir.is_unaided, :missed)}/>
+        <Pearl goal={:finish} state={:earned}/>
+        <Pearl goal={:gold} state={earned_if(souvenir.has_all_gold, :missed)}/>
+        <Pearl goal={:no_hints} state={earned_if(souvenir.is_unaided, :missed)}/>
       </ul>
       children()
       <button on.click={save_picture(souvenir)}><Icon name={icons.download}/>"Save picture"</button>

@@ -1,10 +1,16 @@
 // One of a meal's three goals.
-pub view Pearl(goal: Str, state: PearlState, note: Str = "") {
+pub view Pearl(goal: PearlGoal, state: PearlState, note: Str = "") {
   <li class="pearl {state.name}">
     <span class="sr-only">"{state.label}: "</span>
-    <span class="goal">{goal}</span>
+    <span class="goal">{goal.title}</span>
     if not note.is_empty() { " " <small>{note}</small> }
   </li>
+}
+
+pub table PearlGoal | title: Str {
+  finish            | "Eat every snack"
+  gold              | "Shed the gold"
+  no_hints          | "Take no hints"
 }
 
 pub table PearlState | label: Str {
