@@ -64,6 +64,10 @@ pub fn labeled_jaw(tab: BrowserTab) -> Text {
     .replace("Gap", "-")
 }
 
+pub fn front_row(tab: BrowserTab) -> List<Text> {
+  labeled_jaw(tab).words().list().filter(column => column != "-").map(column => Text(column[..1]))
+}
+
 pub fn status(tab: BrowserTab) -> List<Text> { tab.texts(css(".controls [role=status] > *")) }
 
 pub fn main_button(tab: BrowserTab) -> Text {

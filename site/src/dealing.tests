@@ -1,6 +1,6 @@
 // What the page deals. The rules' own tests run as native code, but the page deals in JavaScript.
 import test_tabs { css }
-import ./browsing { labeled_jaw, open_game, status }
+import ./browsing { front_row, labeled_jaw, open_game, status }
 import ./rules/helpers { pinned_meals }
 
 with test_tabs
@@ -16,8 +16,7 @@ test "a link deals the jaw and the snacks that it always has" {
 test "the catch of 2027-03-26 doesn't open with a coarse word in its front row" {
   tab = open_game("/?meal=daily-20903")
   expect tab.is_visible("Catch of 2027-03-26")
-  front_row = labeled_jaw(tab).split(' ').list().map(column => column.first_bytes(1)).join("")
-  expect front_row.size == 7 and not front_row.contains("RAPE")
+  expect front_row(tab).size == 7 and not front_row(tab).join("").contains("RAPE")
 }
 
 test "the hints of 2027-01-29 don't hang a coarse word on the cord" {

@@ -58,7 +58,7 @@ test "the necklace can be saved as a picture" {
 
 fn offers(tab: BrowserTab) -> List<Text> { tab.texts(css(".keepsake button")) }
 
-test "the README's first meal ends by offering the next, and a dive that has no lesson" {
+test "a Lagoon meal's ending offers the next, and a dive to a meal that has no lesson" {
   set_time_limit(120s)
   tab = open_game()
   eat(tab, "led dew deer lady")
